@@ -1,0 +1,17 @@
+# Notes
+
+## Open questions
+- **What identifies a lot?** The spec doesn't say, but a repeat has to be told from a second delivery of the same size. So the scanner also sends the dock's own receiving code, which has to be unique across all suppliers and items. The server can't tell if the same goods are scanned under a new code.
+- **Is the record the supplier's, or the supplier's for one item?** The spec says "that supplier", so bad caps tighten the inspection of the same supplier's bottles, and good bottles can ease that of its caps. Sampling standards usually keep a record for each product.
+- **How long is a run?** The spec gives no numbers, so these are the usual ones from ANSI/ASQ Z1.4: 2 rejected out of 5 to tighten, 5 accepted to return to normal, 10 accepted to reduce, and 1 rejected to end that. That standard's limit numbers, its approval for reduced inspection and its rule for stopping inspection are left out.
+- **Who may report a result?** The spec has no sign-in, so anyone who can reach the port may.
+- **Can a mistake be corrected?** Not here. A mistyped lot size or defect count stands, since a way to replace either would also be a way to ask again.
+
+## Rules that must always hold
+1. A lot is judged by the plan that it was first given.
+2. Asking again never draws an easier sample, or a different one.
+3. A repeated result counts once, and a verdict never changes.
+4. The picks add up exactly to the sample size. Each is a carton of the lot, and none is chosen twice.
+5. Every pallet gives its share of the sample.
+6. Inspection is only eased by a run of accepted lots, and a run of rejected ones always tightens it.
+7. A plan or a verdict that a scanner was told is never forgotten, even if the power fails.
