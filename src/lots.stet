@@ -1,0 +1,7 @@
+// A lot, from its arrival at the dock.
+import ./units { Cartons, Code }
+
+// What the scanner says has arrived.
+pub data Delivery { supplier: Code, item: Code, cartons: Cartons }
+
+pub data Lot { delivery: Delivery, sample: Cartons }

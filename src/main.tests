@@ -1,0 +1,61 @@
+// These tests run the real main on a simulated network, disk and clock.
+import server/scenarios { checkpoint, power_loss, send_sigterm, start, udp_connect_to, write_bytes }
+
+with scenarios
+
+fn with_server(scenario: fn()) {
+  scenarios.run(main, settings: ["--listen", "127.0.0.1:8090"], scenario)
+}
+
+// Returns the reply without its newline, or an empty text if there's none.
+fn ask(request: Str, scanner: Str = "scanner") -> Text {
+  udp_connect_to(scanner, scenarios.port)
+  write_bytes(scanner, request, 10s).bytes().utf8_lossy().trim_suffix("\n")
+}
+
+test "a lot keeps its plan, however its code is spelled and even after a power failure" {
+  with_server(() => {
+    first = ask("PLAN R1 ACME BOTTLE 200")
+    expect first == "OK PLAN R1 sample=200"
+    expect ask("plan r1 Acme bottle 0200\r\n") == first
+
+    power_loss()
+    start([])
+    for details in ["ACME BOTTLE 20", "ACME CAP 200", "BEST BOTTLE 200"] {
+      expect ask("PLAN R1 {details}") == "ERR PLAN R1 different_delivery"
+    }
+
+    expect ask("PLAN R1 ACME BOTTLE 200") == first
+  })
+}
+
+test "a request with bad arguments is refused, and doesn't use up the lot's code" {
+  with_server(() => {
+    for size in ["", "0", "-1", "+1", "1.5", "1000001", "99999999999999999999", "1 1 1"] {
+      expect ask("PLAN R1 ACME BOTTLE {size}") == "ERR PLAN R1 bad_request"
+    }
+
+    expect ask("PLAN R1 ACMÉ BOTTLE 5") == "ERR PLAN R1 bad_request"
+    expect ask("PLAN R1 ACME BOTTLE 5").starts_with("OK")
+  })
+}
+
+test "a datagram that isn't a request gets no reply" {
+  with_server(() => {
+    for text in ["\n", "PLAN", "PLAN {"R".repeat(41)}", "ERR PLAN R1 bad_request", "OK PLAN R1"] {
+      expect ask(text) == ""
+    }
+
+    expect ask("PLAN R1 ACME BOTTLE 5".pad_end(1201)) == ""
+    expect ask("PLAN R1 ACME BOTTLE 5".pad_end(1200)).starts_with("OK")
+  })
+}
+
+test "SIGTERM stops the server promptly" {
+  with_server(() => {
+    _ = ask("PLAN R1 ACME BOTTLE 200")
+    since = checkpoint()
+    send_sigterm()
+    expect since.exit_codes() == [0] and checkpoint().at - since.at < 1000
+  })
+}

@@ -1,0 +1,52 @@
+// The text of requests and replies. Each is one datagram, and README.md describes them.
+import ./lots { Delivery, Lot }
+import ./units { Cartons, Code }
+
+// This much fits in one packet on any usual network.
+pub const max_datagram_size = 1200
+
+pub type Verb = plan
+
+// A request's first two words. Its reply repeats them, because replies can come late or twice.
+pub data Heading { verb: Verb, subject: Code }
+
+pub type Command = plan(Delivery)
+
+// The command is none if the words after the heading are wrong.
+pub data Request { heading: Heading, command: Command? }
+
+// Returns none for a datagram that doesn't begin with a heading.
+pub fn parse(datagram: [u8]) -> Request? {
+  words = (try datagram.utf8()).words().list()
+  [first, second, ..] = words[..] else return none
+  verb = try Verb.from_name(first.lower_ascii())
+  heading = Heading { verb, subject: try parse_code(second) }
+  Request { heading, command: parse_command(verb, words[2..]) }
+}
+
+fn parse_command(verb: Verb, arguments: [Str]) -> Command? {
+  match (verb, arguments) {
+    (:plan, [supplier, item, cartons]) => :plan(try parse_delivery(supplier, item, cartons))
+    else => none
+  }
+}
+
+fn parse_delivery(supplier: Str, item: Str, cartons: Str) -> Delivery? {
+  Delivery {
+    supplier: try parse_code(supplier),
+    item: try parse_code(item),
+    cartons: try parse_cartons(cartons),
+  }
+}
+
+fn parse_code(word: Str) -> Code? { Code.of(word.upper_ascii()) }
+
+fn parse_cartons(word: Str) -> Cartons? { Cartons.of(try word.parse_digits(10)) }
+
+fn Heading.words(self) -> Text { "{@verb.name.upper_ascii()} {@subject}" }
+
+pub fn Heading.ok(self, body: Str) -> Text { "OK {@words()} {body}\n" }
+
+pub fn Heading.error(self, reason: Str) -> Text { "ERR {@words()} {reason}\n" }
+
+pub fn plan_text(lot: Lot) -> Text { "sample={lot.sample}" }

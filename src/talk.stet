@@ -1,0 +1,67 @@
+// Receives datagrams, and answers each from the saved state.
+import error
+import net
+import tasks
+import server/rules
+import ./protocol { Command, Request }
+import ./refusal { Refusal }
+import ./state { database }
+import ./units { Code }
+
+// More requests than this wait in the socket's buffer, or are dropped and sent again.
+const max_open_requests = 256
+
+data Datagram { sender: net.Peer, bytes: List<u8> }
+
+// Returns true if it was canceled, and false if the socket failed.
+pub fn serve(socket: net.Socket) -> Bool {
+  tasks.workers<Datagram>(
+    max_tasks: max_open_requests,
+    limits: tasks.request_limits,
+    () => next_datagram(socket),
+    datagram => handle_datagram(socket, datagram),
+  )
+  tasks.is_canceled()
+}
+
+fn next_datagram(socket: net.Socket) -> tasks.Next<Datagram> {
+  var bytes = List<u8>()
+  match Udp.receive(socket, edit bytes, protocol.max_datagram_size) {
+    :ok(_, sender) => :ok(Datagram { sender, bytes })
+    :refused | :timed_out => :not_yet
+    :closed | :canceled | :malformed => :done
+  }
+}
+
+fn handle_datagram(socket: net.Socket, datagram: Datagram) {
+  // Anything but a request is ignored, or a forged sender could set two servers arguing forever.
+  request = protocol.parse(datagram.bytes) else return
+
+  // If the reply is lost, the scanner asks again.
+  _ = Udp.reply(socket, datagram.sender, reply_to(request))
+}
+
+fn reply_to(request: Request) -> Text {
+  heading = request.heading
+  command = request.command else return heading.error(Refusal.bad_request.name)
+  body = run(heading.subject, command) catch e {
+    match e {
+      Refusal(refusal) => return heading.error(refusal.name)
+      error.Error(cause) => {
+        Log.line("the store failed: {cause}")
+        return heading.error("try_again")
+      }
+    }
+  }
+
+  heading.ok(body)
+}
+
+fn run(subject: Code, command: Command) -> Text {
+  match command {
+    :plan(delivery) => {
+      lot = database.change(rules.no_caller(), (state, _) => state.plan_lot(subject, delivery))
+      protocol.plan_text(lot)
+    }
+  }
+}
