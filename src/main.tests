@@ -1,10 +1,18 @@
 // These tests run the real main on a simulated network, disk and clock.
-import server/scenarios { checkpoint, power_loss, send_sigterm, start, udp_connect_to, write_bytes }
+import server/scenarios {
+  checkpoint, power_loss, run_command, send_sigterm, start, udp_connect_to, write_bytes, write_file,
+}
+import ./example
 
 with scenarios
 
 fn with_server(scenario: fn()) {
-  scenarios.run(main, settings: ["--listen", "127.0.0.1:8090"], scenario)
+  scenarios.run(
+    main,
+    settings: ["--listen", "127.0.0.1:8090", "--tables", "tables.json"],
+    files: [("tables.json", example.file)],
+    scenario,
+  )
 }
 
 // Returns the reply without its newline, or an empty text if there's none.
@@ -16,7 +24,7 @@ fn ask(request: Str, scanner: Str = "scanner") -> Text {
 test "a lot keeps its plan, however its code is spelled and even after a power failure" {
   with_server(() => {
     first = ask("PLAN R1 ACME BOTTLE 200")
-    expect first == "OK PLAN R1 sample=200"
+    expect first == "OK PLAN R1 inspection=normal sample=50 accept=1"
     expect ask("plan r1 Acme bottle 0200\r\n") == first
 
     power_loss()
@@ -29,6 +37,23 @@ test "a lot keeps its plan, however its code is spelled and even after a power f
   })
 }
 
+// Restarts the server with tables in which a lot of 200 bottles gets an easier plan.
+fn ease_the_tables() {
+  eased = example.file.replace(`"sample": 50, "accept": 1`, `"sample": 40, "accept": 2`)
+  send_sigterm()
+  write_file("tables.json", eased)
+  start([])
+}
+
+test "new tables apply only to new lots" {
+  with_server(() => {
+    first = ask("PLAN R1 ACME BOTTLE 200")
+    ease_the_tables()
+    expect ask("PLAN R1 ACME BOTTLE 200") == first
+    expect ask("PLAN R2 ACME BOTTLE 200").contains("sample=40 accept=2")
+  })
+}
+
 test "a request with bad arguments is refused, and doesn't use up the lot's code" {
   with_server(() => {
     for size in ["", "0", "-1", "+1", "1.5", "1000001", "99999999999999999999", "1 1 1"] {
@@ -36,6 +61,8 @@ test "a request with bad arguments is refused, and doesn't use up the lot's code
     }
 
     expect ask("PLAN R1 ACMÉ BOTTLE 5") == "ERR PLAN R1 bad_request"
+    expect ask("PLAN R1 ACME CORK 5") == "ERR PLAN R1 unknown_item"
+    expect ask("PLAN R1 ACME BOTTLE 10001") == "ERR PLAN R1 lot_too_large"
     expect ask("PLAN R1 ACME BOTTLE 5").starts_with("OK")
   })
 }
@@ -57,5 +84,13 @@ test "SIGTERM stops the server promptly" {
     since = checkpoint()
     send_sigterm()
     expect since.exit_codes() == [0] and checkpoint().at - since.at < 1000
+  })
+}
+
+test "the server doesn't start on tables with a mistake" {
+  broken = example.file.replace(`"up_to": 500`, `"up_to": 50`)
+  scenarios.run(main, autostart: false, files: [("tables.json", broken)], () => {
+    outcome = run_command("--listen 127.0.0.1:8090 --tables tables.json")
+    expect outcome.exit_code == 2 and outcome.stderr.contains("rising order")
   })
 }

@@ -49,4 +49,6 @@ pub fn Heading.ok(self, body: Str) -> Text { "OK {@words()} {body}\n" }
 
 pub fn Heading.error(self, reason: Str) -> Text { "ERR {@words()} {reason}\n" }
 
-pub fn plan_text(lot: Lot) -> Text { "sample={lot.sample}" }
+pub fn plan_text(lot: Lot) -> Text {
+  "inspection={lot.level.name} sample={lot.plan.sample} accept={lot.plan.accept}"
+}

@@ -3,6 +3,7 @@ import server/saved_state
 import server/store
 import ./lots { Delivery, Lot }
 import ./refusal { Refusal }
+import ./tables { Tables }
 import ./units { Code }
 
 // Lots are never removed, so they're kept on disk.
@@ -19,13 +20,15 @@ pub State is saved_state.Stored {
 }
 
 // Gives a new lot its plan, or returns the one that it already has.
-pub fn State.plan_lot(edit self, code: Code, delivery: Delivery) -> Lot fails Refusal {
+pub fn State.plan_lot(edit self, code: Code, delivery: Delivery, tables: Tables) -> Lot
+    fails Refusal {
   if @lots.get(code) is some(known) {
     if known.delivery != delivery { fail :different_delivery }
     return known
   }
 
-  lot = Lot { delivery, sample: delivery.cartons }
+  plan = tables.plan(delivery.item, delivery.cartons, :normal)
+  lot = Lot { delivery, level: :normal, plan }
   @lots.insert(code, lot)
   lot
 }

@@ -6,6 +6,7 @@ import server/rules
 import ./protocol { Command, Request }
 import ./refusal { Refusal }
 import ./state { database }
+import ./tables { Tables }
 import ./units { Code }
 
 // More requests than this wait in the socket's buffer, or are dropped and sent again.
@@ -14,12 +15,12 @@ const max_open_requests = 256
 data Datagram { sender: net.Peer, bytes: List<u8> }
 
 // Returns true if it was canceled, and false if the socket failed.
-pub fn serve(socket: net.Socket) -> Bool {
+pub fn serve(socket: net.Socket, tables: Tables) -> Bool {
   tasks.workers<Datagram>(
     max_tasks: max_open_requests,
     limits: tasks.request_limits,
     () => next_datagram(socket),
-    datagram => handle_datagram(socket, datagram),
+    datagram => handle_datagram(socket, datagram, tables),
   )
   tasks.is_canceled()
 }
@@ -33,18 +34,18 @@ fn next_datagram(socket: net.Socket) -> tasks.Next<Datagram> {
   }
 }
 
-fn handle_datagram(socket: net.Socket, datagram: Datagram) {
+fn handle_datagram(socket: net.Socket, datagram: Datagram, tables: Tables) {
   // Anything but a request is ignored, or a forged sender could set two servers arguing forever.
   request = protocol.parse(datagram.bytes) else return
 
   // If the reply is lost, the scanner asks again.
-  _ = Udp.reply(socket, datagram.sender, reply_to(request))
+  _ = Udp.reply(socket, datagram.sender, reply_to(request, tables))
 }
 
-fn reply_to(request: Request) -> Text {
+fn reply_to(request: Request, tables: Tables) -> Text {
   heading = request.heading
   command = request.command else return heading.error(Refusal.bad_request.name)
-  body = run(heading.subject, command) catch e {
+  body = run(heading.subject, command, tables) catch e {
     match e {
       Refusal(refusal) => return heading.error(refusal.name)
       error.Error(cause) => {
@@ -57,10 +58,13 @@ fn reply_to(request: Request) -> Text {
   heading.ok(body)
 }
 
-fn run(subject: Code, command: Command) -> Text {
+fn run(subject: Code, command: Command, tables: Tables) -> Text {
   match command {
     :plan(delivery) => {
-      lot = database.change(rules.no_caller(), (state, _) => state.plan_lot(subject, delivery))
+      lot = database.change(
+        rules.no_caller(),
+        (state, _) => state.plan_lot(subject, delivery, tables),
+      )
       protocol.plan_text(lot)
     }
   }

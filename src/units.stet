@@ -10,6 +10,9 @@ pub type Code = Text where is_code(it), "must be 1 to 40 of A-Z, 0-9, '-', '_', 
 // A number of cartons. The limit bounds the work that one datagram can ask for.
 pub type Cartons = Int where 1 <= it <= max_cartons
 
+// A carton can hold many defects, so a count of them may exceed the sample size.
+pub type Defects = Int where it >= 0
+
 fn is_code(text: Str) -> Bool {
   1 <= text.size <= max_code_size
     and text.bytes.all(byte => byte is 'A'..='Z' | '0'..='9' | '-' | '_' | '.' | '/')

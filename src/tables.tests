@@ -1,0 +1,49 @@
+import ./example
+
+test "the item, the lot size and the level choose the plan" {
+  tables = example.load()
+  expect tables.plan("BOTTLE", 150, :normal) == Plan { sample: 13, accept: 0 }
+  expect tables.plan("BOTTLE", 151, :normal) == Plan { sample: 50, accept: 1 }
+  expect tables.plan("BOTTLE", 151, :reduced) == Plan { sample: 20, accept: 1 }
+  expect tables.plan("BOTTLE", 151, :tightened) == Plan { sample: 80, accept: 1 }
+  expect tables.plan("LABEL", 151, :normal) == Plan { sample: 50, accept: 0 }
+}
+
+test "a lot that's smaller than its sample is inspected in full" {
+  expect example.load().plan("BOTTLE", 4, each(Level.all)) == Plan { sample: 4, accept: 0 }
+}
+
+test "there's no plan for what the tables don't cover" {
+  tables = example.load()
+  expect tables.plan("CORK", 10, :normal) fails :unknown_item
+  expect tables.plan("LABEL", 10_000, :normal).sample == 200
+  expect tables.plan("LABEL", 10_001, :normal) fails :lot_too_large
+}
+
+// Normal inspection is 20 cartons, with 1 defect allowed.
+fn row_json(up_to: Int, reduced: (Int, Int) = (8, 1), tightened: (Int, Int) = (20, 0)) -> Text {
+  plan_fields = [("reduced", reduced), ("normal", (20, 1)), ("tightened", tightened)].map(
+    ((level, plan)) => "\"{level}\": \{\"sample\": {plan.0}, \"accept\": {plan.1}}"
+  )
+  "\{\"up_to\": {up_to}, {plan_fields.join(", ")}}"
+}
+
+// Returns what's wrong with a file that has one item and one table, or an empty text.
+fn complaint(rows: [Text], item: Str = "CAP", table_name: Str = "caps") -> Text {
+  items = "\{\"{item}\": \{\"table\": \"caps\"}}"
+  file = "\{\"items\": {items}, \"tables\": \{\"{table_name}\": [{rows.join(", ")}]}}"
+  _ = json.decode<Tables>(file) catch e { return "{e}" }
+  ""
+}
+
+test "a mistake in the tables is refused, with the reason" {
+  expect complaint([row_json(10), row_json(11)]) == ""
+  expect complaint([]).contains("must have rows")
+  expect complaint([row_json(10), row_json(each(9, 10))]).contains("rising order")
+  expect complaint([row_json(10, tightened: each((19, 0), (20, 2), (40, 4)))]).contains("easier")
+  expect complaint([row_json(10, reduced: each((21, 2), (20, 0)))]).contains("easier")
+  expect complaint([row_json(10, reduced: (0, 0))]).contains("reduced.sample")
+  expect complaint([row_json(10, tightened: (20, -1))]).contains("tightened.accept")
+  expect complaint([row_json(10)], item: "cap").contains("A-Z")
+  expect complaint([row_json(10)], table_name: "lids").contains("must name one of the tables")
+}
