@@ -1,8 +1,8 @@
 {
   "items": {
-    "BOTTLE": {"table": "containers"},
-    "CAP": {"table": "containers"},
-    "LABEL": {"table": "printed"}
+    "BOTTLE": {"table": "containers", "cartons_per_pallet": 40},
+    "CAP": {"table": "containers", "cartons_per_pallet": 60},
+    "LABEL": {"table": "printed", "cartons_per_pallet": 100}
   },
   "tables": {
     "containers": [

@@ -1,8 +1,39 @@
 // A lot, from its arrival at the dock.
+import random
+import server/store
+import ./picks { Layout, Pick }
 import ./plans { Level, Plan }
+import ./refusal { Refusal }
+import ./tables { Tables }
 import ./units { Cartons, Code }
 
-// What the scanner says has arrived.
-pub data Delivery { supplier: Code, item: Code, cartons: Cartons }
+// What the scanner says has arrived. `per_pallet` is none if it's stacked as the item usually is.
+pub data Delivery { supplier: Code, item: Code, cartons: Cartons, per_pallet: Cartons? = none }
 
-pub data Lot { delivery: Delivery, level: Level, plan: Plan }
+// A lot holds its own plan and picks, so that no later change to the tables or to its supplier's
+// record can affect them.
+pub type Lot {
+  pub readonly supplier: Code,
+  pub readonly item: Code,
+  pub readonly layout: Layout,
+  pub readonly level: Level,
+  pub readonly plan: Plan,
+  pub readonly picks: List<Pick>,
+}
+
+pub Lot is store.Row
+
+pub fn Lot.new(delivery: Delivery, level: Level, tables: Tables, seed: u64) -> Lot fails Refusal {
+  Delivery { supplier, item, cartons, per_pallet } = delivery
+  plan = tables.plan(item, cartons, level)
+  layout = Layout { cartons, per_pallet: per_pallet else tables.item(item).cartons_per_pallet }
+  var rng = random.new(seed)
+  Lot { supplier, item, layout, level, plan, picks: picks.draw(layout, plan.sample, edit rng) }
+}
+
+pub fn Lot.matches(self, delivery: Delivery) -> Bool {
+  delivery.supplier == @supplier
+    and delivery.item == @item
+    and delivery.cartons == @layout.cartons
+    and (delivery.per_pallet is none or delivery.per_pallet == @layout.per_pallet)
+}

@@ -21,19 +21,52 @@ fn ask(request: Str, scanner: Str = "scanner") -> Text {
   write_bytes(scanner, request, 10s).bytes().utf8_lossy().trim_suffix("\n")
 }
 
-test "a lot keeps its plan, however its code is spelled and even after a power failure" {
+test "a lot keeps its plan and picks, however its code is spelled and even after a power failure" {
   with_server(() => {
     first = ask("PLAN R1 ACME BOTTLE 200")
-    expect first == "OK PLAN R1 inspection=normal sample=50 accept=1"
+    expect first
+      == "OK PLAN R1 inspection=normal sample=50 accept=1 pallets=5 per_pallet=40 pages=1"
+    picks = ask("PICKS R1 1")
+    expect picks.starts_with("OK PICKS R1 page=1/1 1:")
     expect ask("plan r1 Acme bottle 0200\r\n") == first
 
     power_loss()
     start([])
-    for details in ["ACME BOTTLE 20", "ACME CAP 200", "BEST BOTTLE 200"] {
+    for details in ["ACME BOTTLE 20", "ACME CAP 200", "BEST BOTTLE 200", "ACME BOTTLE 200 50"] {
       expect ask("PLAN R1 {details}") == "ERR PLAN R1 different_delivery"
     }
 
     expect ask("PLAN R1 ACME BOTTLE 200") == first
+    expect ask("PLAN R1 ACME BOTTLE 200 40") == first
+    expect ask("PICKS R1 1") == picks
+  })
+}
+
+fn picks_on_page(lot: Str, page: Int) -> List<Text> {
+  ask("PICKS {lot} {page}").words().list()[4..].map(word => "{word}")
+}
+
+test "the pages hold the whole sample, spread over the pallets as they're stacked" {
+  with_server(() => {
+    expect ask("PLAN R1 ACME CAP 2500 1000")
+      == "OK PLAN R1 inspection=normal sample=125 accept=3 pallets=3 per_pallet=1000 pages=2"
+    picks = picks_on_page("R1", 1) + picks_on_page("R1", 2)
+    expect picks.size == 125 and Set.of(picks).size == 125
+    expect [1, 2, 3].map(pallet => picks.count(pick => pick.starts_with("{pallet}:")))
+      == [50, 50, 25]
+
+    for page in [0, 3, Int.max_value()] {
+      expect ask("PICKS R1 {page}") == "ERR PICKS R1 no_such_page"
+    }
+
+    expect ask("PICKS R2 1") == "ERR PICKS R2 unknown_lot"
+  })
+}
+
+test "two lots of the same size get different picks" {
+  with_server(() => {
+    for lot in ["R1", "R2"] { expect ask("PLAN {lot} ACME CAP 200").starts_with("OK") }
+    expect picks_on_page("R1", 1) != picks_on_page("R2", 1)
   })
 }
 
@@ -56,7 +89,7 @@ test "new tables apply only to new lots" {
 
 test "a request with bad arguments is refused, and doesn't use up the lot's code" {
   with_server(() => {
-    for size in ["", "0", "-1", "+1", "1.5", "1000001", "99999999999999999999", "1 1 1"] {
+    for size in ["", "0", "-1", "+1", "1.5", "1000001", "99999999999999999999", "1 0", "1 1 1"] {
       expect ask("PLAN R1 ACME BOTTLE {size}") == "ERR PLAN R1 bad_request"
     }
 

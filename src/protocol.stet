@@ -1,16 +1,21 @@
 // The text of requests and replies. Each is one datagram, and README.md describes them.
 import ./lots { Delivery, Lot }
+import ./picks { Pick }
+import ./refusal { Refusal }
 import ./units { Cartons, Code }
 
 // This much fits in one packet on any usual network.
 pub const max_datagram_size = 1200
 
-pub type Verb = plan
+// A pick takes at most 10 bytes with its space, so a page fits in a datagram.
+const picks_per_page = 100
+
+pub type Verb = plan | picks
 
 // A request's first two words. Its reply repeats them, because replies can come late or twice.
 pub data Heading { verb: Verb, subject: Code }
 
-pub type Command = plan(Delivery)
+pub type Command = plan(Delivery) | picks(page: Int)
 
 // The command is none if the words after the heading are wrong.
 pub data Request { heading: Heading, command: Command? }
@@ -27,6 +32,11 @@ pub fn parse(datagram: [u8]) -> Request? {
 fn parse_command(verb: Verb, arguments: [Str]) -> Command? {
   match (verb, arguments) {
     (:plan, [supplier, item, cartons]) => :plan(try parse_delivery(supplier, item, cartons))
+    (:plan, [supplier, item, cartons, per_pallet]) => {
+      delivery = try parse_delivery(supplier, item, cartons)
+      :plan(Delivery { ..delivery, per_pallet: try parse_cartons(per_pallet) })
+    }
+    (:picks, [page]) => :picks(try page.parse_digits(10))
     else => none
   }
 }
@@ -49,6 +59,17 @@ pub fn Heading.ok(self, body: Str) -> Text { "OK {@words()} {body}\n" }
 
 pub fn Heading.error(self, reason: Str) -> Text { "ERR {@words()} {reason}\n" }
 
+fn page_count(picks: [Pick]) -> Int { picks.size.ceil_div(picks_per_page) }
+
 pub fn plan_text(lot: Lot) -> Text {
   "inspection={lot.level.name} sample={lot.plan.sample} accept={lot.plan.accept}"
+    + " pallets={lot.layout.pallets()} per_pallet={lot.layout.per_pallet}"
+    + " pages={page_count(lot.picks)}"
+}
+
+pub fn picks_text(picks: [Pick], page: Int) -> Text fails Refusal {
+  pages = page_count(picks)
+  if not (1 <= page <= pages) { fail :no_such_page }
+  shown = picks[(page - 1) * picks_per_page..].first_items(picks_per_page)
+  "page={page}/{pages} {shown.map(pick => "{pick.pallet}:{pick.carton}").join(" ")}"
 }

@@ -19,16 +19,17 @@ pub State is saved_state.Stored {
   }
 }
 
-// Gives a new lot its plan, or returns the one that it already has.
-pub fn State.plan_lot(edit self, code: Code, delivery: Delivery, tables: Tables) -> Lot
+pub fn State.lot(self, code: Code) -> Lot fails Refusal { @lots.get(code) else fail :unknown_lot }
+
+// Gives a new lot its plan and picks, or returns the ones that it already has.
+pub fn State.plan_lot(edit self, code: Code, delivery: Delivery, tables: Tables, seed: u64) -> Lot
     fails Refusal {
   if @lots.get(code) is some(known) {
-    if known.delivery != delivery { fail :different_delivery }
+    if not known.matches(delivery) { fail :different_delivery }
     return known
   }
 
-  plan = tables.plan(delivery.item, delivery.cartons, :normal)
-  lot = Lot { delivery, level: :normal, plan }
+  lot = Lot(delivery, :normal, tables, seed)
   @lots.insert(code, lot)
   lot
 }

@@ -13,7 +13,7 @@ pub type Table = List<Row>
   where not it.is_empty() and every i in 1..it.size { it[i - 1].up_to < it[i].up_to },
     "must have rows, in rising order of up_to"
 
-pub data Item { table: Text }
+pub data Item { table: Text, cartons_per_pallet: Cartons }
 
 pub data Tables is Json { items: Map<Code, Item>, tables: Map<Text, Table> }
   where items.all((_, item) => tables.has(item.table)), "each item must name one of the tables"

@@ -30,7 +30,7 @@ fn row_json(up_to: Int, reduced: (Int, Int) = (8, 1), tightened: (Int, Int) = (2
 
 // Returns what's wrong with a file that has one item and one table, or an empty text.
 fn complaint(rows: [Text], item: Str = "CAP", table_name: Str = "caps") -> Text {
-  items = "\{\"{item}\": \{\"table\": \"caps\"}}"
+  items = "\{\"{item}\": \{\"table\": \"caps\", \"cartons_per_pallet\": 9}}"
   file = "\{\"items\": {items}, \"tables\": \{\"{table_name}\": [{rows.join(", ")}]}}"
   _ = json.decode<Tables>(file) catch e { return "{e}" }
   ""

@@ -3,6 +3,7 @@ import error
 import net
 import tasks
 import server/rules
+import server/store
 import ./protocol { Command, Request }
 import ./refusal { Refusal }
 import ./state { database }
@@ -61,11 +62,16 @@ fn reply_to(request: Request, tables: Tables) -> Text {
 fn run(subject: Code, command: Command, tables: Tables) -> Text {
   match command {
     :plan(delivery) => {
+      seed = Random.bytes(8).load_le64(0)
       lot = database.change(
         rules.no_caller(),
-        (state, _) => state.plan_lot(subject, delivery, tables),
+        (state, _) => state.plan_lot(subject, delivery, tables, seed),
       )
       protocol.plan_text(lot)
+    }
+    :picks(page) => {
+      lot = store.read_state(database.state(), state => state.lot(subject))
+      protocol.picks_text(lot.picks, page)
     }
   }
 }

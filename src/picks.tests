@@ -1,0 +1,46 @@
+// Checks a sample against pallets that are stacked here one at a time.
+fn check_draw(cartons: Cartons, per_pallet: Cartons, sample: Cartons, edit rng: Rng) {
+  picks = draw(Layout { cartons, per_pallet }, sample, edit rng)
+  expect picks.size == sample
+  expect Set.of(picks.map(pick => (pick.pallet, pick.carton))).size == sample
+
+  var left: Int = cartons, pallet = 0, found = 0
+  while left > 0 {
+    stacked = min(left, per_pallet)
+    left -= stacked
+    pallet += 1
+    here = picks.filter(pick => pick.pallet == pallet)
+    expect here.all(pick => 1 <= pick.carton <= stacked)
+    expect (here.size * cartons - stacked * sample).abs() < cartons
+    found += here.size
+  }
+
+  expect found == sample
+}
+
+test "every small lot gets a whole sample, spread over its pallets" {
+  var rng = random.new(1)
+  for cartons in 1..=16 {
+    for per_pallet in 1..=17 {
+      for sample in 1..=cartons { check_draw(cartons, per_pallet, sample, edit rng) }
+    }
+  }
+}
+
+test "so does the largest lot" {
+  var rng = random.new(2)
+  check_draw(1_000_000, each(7001, 999_999, 1_000_000), each(1, 2000), edit rng)
+}
+
+test "no carton is a safer place for a defect, even with fewer picks than pallets" {
+  sample = each(1, 2, 7)
+  var rng = random.new(3), counts = Map<(Int, Int), Int>()
+  for _ in 0..10_000 {
+    for pick in draw(Layout { cartons: 10, per_pallet: 3 }, sample, edit rng) {
+      counts.increment((pick.pallet, pick.carton))
+    }
+  }
+
+  // The standard deviation is under 50.
+  expect counts.size == 10 and counts.all((_, count) => (count - 1000 * sample).abs() < 150)
+}
