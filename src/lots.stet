@@ -1,11 +1,11 @@
-// A lot, from its arrival at the dock.
+// A lot, from its arrival at the dock to its verdict.
 import random
 import server/store
 import ./picks { Layout, Pick }
 import ./plans { Level, Plan }
 import ./refusal { Refusal }
 import ./tables { Tables }
-import ./units { Cartons, Code }
+import ./units { Cartons, Code, Defects }
 
 // What the scanner says has arrived. `per_pallet` is none if it's stacked as the item usually is.
 pub data Delivery { supplier: Code, item: Code, cartons: Cartons, per_pallet: Cartons? = none }
@@ -19,6 +19,7 @@ pub type Lot {
   pub readonly level: Level,
   pub readonly plan: Plan,
   pub readonly picks: List<Pick>,
+  pub readonly defects: Defects? = none,  // none until the result is reported
 }
 
 pub Lot is store.Row
@@ -37,3 +38,5 @@ pub fn Lot.matches(self, delivery: Delivery) -> Bool {
     and delivery.cartons == @layout.cartons
     and (delivery.per_pallet is none or delivery.per_pallet == @layout.per_pallet)
 }
+
+pub fn Lot.with_result(self, defects: Defects) -> Lot { Lot { ..self, defects } }

@@ -1,4 +1,5 @@
 // These tests run the real main on a simulated network, disk and clock.
+import tasks
 import server/scenarios {
   checkpoint, power_loss, run_command, send_sigterm, start, udp_connect_to, write_bytes, write_file,
 }
@@ -84,6 +85,37 @@ test "new tables apply only to new lots" {
     ease_the_tables()
     expect ask("PLAN R1 ACME BOTTLE 200") == first
     expect ask("PLAN R2 ACME BOTTLE 200").contains("sample=40 accept=2")
+    expect ask("RESULT R1 2").ends_with("rejected")
+    expect ask("RESULT R2 2").ends_with("accepted")
+  })
+}
+
+test "a result gets a verdict, which a recount can't change" {
+  (defects, verdict) = each((1, "accepted"), (2, "rejected"), (Int.max_value(), "rejected"))
+  with_server(() => {
+    expect ask("RESULT R1 0") == "ERR RESULT R1 unknown_lot"
+    plan = ask("PLAN R1 ACME BOTTLE 200")
+    expect ask("RESULT R1 -1") == "ERR RESULT R1 bad_request"
+
+    for _ in 0..2 {
+      expect ask("RESULT R1 {defects}") == "OK RESULT R1 defects={defects} verdict={verdict}"
+      expect ask("RESULT R1 0") == "ERR RESULT R1 different_result"
+      expect ask("PLAN R1 ACME BOTTLE 200") == plan
+    }
+  })
+}
+
+test "when scanners disagree about a lot at the same moment, only one is heard" {
+  with_server(() => {
+    simulate(only: [], () => {
+      plans = tasks.map([100, 200], size => ask("PLAN R1 ACME BOTTLE {size}", "scanner-{size}"))
+      expect plans.count(reply => reply.starts_with("OK")) == 1
+      expect plans.has("ERR PLAN R1 different_delivery")
+
+      verdicts = tasks.map([0, 9], defects => ask("RESULT R1 {defects}", "scanner-{defects}"))
+      expect verdicts.count(reply => reply.starts_with("OK")) == 1
+      expect verdicts.has("ERR RESULT R1 different_result")
+    })
   })
 }
 

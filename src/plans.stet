@@ -4,8 +4,14 @@ import ./units { Cartons, Defects }
 
 pub type Level = reduced | normal | tightened
 
+pub type Verdict = accepted | rejected
+
 // Inspect `sample` cartons, and accept the lot if they hold at most `accept` defects.
 pub data Plan is Json { sample: Cartons, accept: Defects }
+
+pub fn Plan.verdict(self, defects: Defects) -> Verdict {
+  if defects <= @accept { :accepted } else { :rejected }
+}
 
 // A plan is easier if it opens fewer cartons, or if it takes more defects per carton to fail it.
 pub fn Plan.is_easier_than(self, other: Plan) -> Bool {

@@ -1,8 +1,9 @@
 // The text of requests and replies. Each is one datagram, and README.md describes them.
 import ./lots { Delivery, Lot }
 import ./picks { Pick }
+import ./plans { Verdict }
 import ./refusal { Refusal }
-import ./units { Cartons, Code }
+import ./units { Cartons, Code, Defects }
 
 // This much fits in one packet on any usual network.
 pub const max_datagram_size = 1200
@@ -10,12 +11,12 @@ pub const max_datagram_size = 1200
 // A pick takes at most 10 bytes with its space, so a page fits in a datagram.
 const picks_per_page = 100
 
-pub type Verb = plan | picks
+pub type Verb = plan | picks | result
 
 // A request's first two words. Its reply repeats them, because replies can come late or twice.
 pub data Heading { verb: Verb, subject: Code }
 
-pub type Command = plan(Delivery) | picks(page: Int)
+pub type Command = plan(Delivery) | picks(page: Int) | result(Defects)
 
 // The command is none if the words after the heading are wrong.
 pub data Request { heading: Heading, command: Command? }
@@ -37,6 +38,7 @@ fn parse_command(verb: Verb, arguments: [Str]) -> Command? {
       :plan(Delivery { ..delivery, per_pallet: try parse_cartons(per_pallet) })
     }
     (:picks, [page]) => :picks(try page.parse_digits(10))
+    (:result, [defects]) => :result(try Defects.of(try defects.parse_digits(10)))
     else => none
   }
 }
@@ -72,4 +74,8 @@ pub fn picks_text(picks: [Pick], page: Int) -> Text fails Refusal {
   if not (1 <= page <= pages) { fail :no_such_page }
   shown = picks[(page - 1) * picks_per_page..].first_items(picks_per_page)
   "page={page}/{pages} {shown.map(pick => "{pick.pallet}:{pick.carton}").join(" ")}"
+}
+
+pub fn verdict_text(defects: Defects, verdict: Verdict) -> Text {
+  "defects={defects} verdict={verdict.name}"
 }

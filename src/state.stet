@@ -2,9 +2,10 @@
 import server/saved_state
 import server/store
 import ./lots { Delivery, Lot }
+import ./plans { Verdict }
 import ./refusal { Refusal }
 import ./tables { Tables }
-import ./units { Code }
+import ./units { Code, Defects }
 
 // Lots are never removed, so they're kept on disk.
 pub type State { lots: store.Table<Code, Lot, store.OnDisk> = store.Table() }
@@ -15,8 +16,17 @@ pub const database = saved_state.Database<State>.new()
 
 pub State is saved_state.Stored {
   fn rules(before: State, after: State, edit tx: saved_state.Tx) {
-    tx.guard_rule("a lot keeps its first plan", after.lots.all_old_rows(before.lots, _ => false))
+    lots_are_kept =
+      after.lots.all_changes(before.lots, (_, earlier, later) => is_kept(earlier, later))
+    tx.guard_rule("a lot keeps its first plan, picks and result", lots_are_kept)
   }
+}
+
+// All that can happen to a saved lot is that it gets its one result.
+fn is_kept(before: Lot?, after: Lot?) -> Bool {
+  earlier = before else return true
+  later = after else return false
+  earlier.defects is none and later.defects is some(found) and later == earlier.with_result(found)
 }
 
 pub fn State.lot(self, code: Code) -> Lot fails Refusal { @lots.get(code) else fail :unknown_lot }
@@ -32,4 +42,17 @@ pub fn State.plan_lot(edit self, code: Code, delivery: Delivery, tables: Tables,
   lot = Lot(delivery, :normal, tables, seed)
   @lots.insert(code, lot)
   lot
+}
+
+// Judges a lot by its own plan. A repeat gets the same verdict, and changes nothing.
+pub fn State.report(edit self, code: Code, defects: Defects) -> Verdict fails Refusal {
+  lot = @lot(code)
+  verdict = lot.plan.verdict(defects)
+  if lot.defects is some(reported) {
+    if reported != defects { fail :different_result }
+    return verdict
+  }
+
+  @lots.put(code, lot.with_result(defects))
+  verdict
 }

@@ -73,5 +73,9 @@ fn run(subject: Code, command: Command, tables: Tables) -> Text {
       lot = store.read_state(database.state(), state => state.lot(subject))
       protocol.picks_text(lot.picks, page)
     }
+    :result(defects) => {
+      verdict = database.change(rules.no_caller(), (state, _) => state.report(subject, defects))
+      protocol.verdict_text(defects, verdict)
+    }
   }
 }
