@@ -105,6 +105,61 @@ test "a result gets a verdict, which a recount can't change" {
   })
 }
 
+// Takes a lot of 200 bottles from ACME through inspection, and returns the reply to its PLAN.
+fn inspect(lot: Str, defects: Int) -> Text {
+  plan = ask("PLAN {lot} ACME BOTTLE 200")
+  expect ask("RESULT {lot} {defects}").starts_with("OK")
+  plan
+}
+
+test "runs of bad and good lots move a supplier, and no other, through the levels" {
+  with_server(() => {
+    for i in 0..2 { expect inspect("BAD{i}", 2).contains("normal sample=50") }
+    expect ask("PLAN CAPS ACME CAP 200").contains("tightened")
+    expect ask("PLAN OTHER BEST BOTTLE 200").contains("normal")
+
+    for i in 0..5 {
+      expect inspect("BETTER{i}", 1).contains("tightened sample=80")
+    }
+
+    for i in 0..10 { expect inspect("GOOD{i}", 0).contains("normal sample=50") }
+    expect inspect("SLIP", 2).contains("reduced sample=20")
+    expect ask("SUPPLIER ACME") == "OK SUPPLIER ACME inspection=normal run=0 accepted=15 rejected=3"
+    expect ask("SUPPLIER BEST") == "OK SUPPLIER BEST inspection=normal run=0 accepted=0 rejected=0"
+  })
+}
+
+test "holding a lot back until inspection eases gains nothing" {
+  with_server(() => {
+    for i in 0..2 { _ = inspect("BAD{i}", 9) }
+    held = ask("PLAN HELD ACME BOTTLE 1000")
+    expect held.contains("tightened sample=80 accept=1")
+
+    for i in 0..5 { _ = inspect("GOOD{i}", 0) }
+    expect ask("PLAN NEW ACME BOTTLE 1000").contains("normal sample=80 accept=2")
+    expect ask("PLAN HELD ACME BOTTLE 1000") == held
+    expect ask("RESULT HELD 2").ends_with("rejected")
+  })
+}
+
+test "lots that were planned before inspection tightened don't end it" {
+  with_server(() => {
+    for i in 0..5 { _ = ask("PLAN EARLY{i} ACME BOTTLE 200") }
+    for i in 0..2 { _ = inspect("BAD{i}", 9) }
+    for i in 0..5 { _ = ask("RESULT EARLY{i} 0") }
+    expect ask("SUPPLIER ACME").ends_with("tightened run=0 accepted=5 rejected=2")
+  })
+}
+
+test "a result that several scanners send at once counts once" {
+  with_server(() => {
+    _ = ask("PLAN R1 ACME BOTTLE 200")
+    replies = simulate(only: [], () => tasks.map_index(3, i => ask("RESULT R1 2", "scanner-{i}")))
+    expect replies.all(reply => reply == "OK RESULT R1 defects=2 verdict=rejected")
+    expect ask("SUPPLIER ACME").ends_with("normal run=0 accepted=0 rejected=1")
+  })
+}
+
 test "when scanners disagree about a lot at the same moment, only one is heard" {
   with_server(() => {
     simulate(only: [], () => {

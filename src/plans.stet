@@ -2,7 +2,11 @@
 import json { Json }
 import ./units { Cartons, Defects }
 
-pub type Level = reduced | normal | tightened
+pub table Level | strictness: Int {
+  reduced       | 1
+  normal        | 2
+  tightened     | 3
+}
 
 pub type Verdict = accepted | rejected
 

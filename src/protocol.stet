@@ -3,6 +3,7 @@ import ./lots { Delivery, Lot }
 import ./picks { Pick }
 import ./plans { Verdict }
 import ./refusal { Refusal }
+import ./suppliers { Record }
 import ./units { Cartons, Code, Defects }
 
 // This much fits in one packet on any usual network.
@@ -11,12 +12,12 @@ pub const max_datagram_size = 1200
 // A pick takes at most 10 bytes with its space, so a page fits in a datagram.
 const picks_per_page = 100
 
-pub type Verb = plan | picks | result
+pub type Verb = plan | picks | result | supplier
 
 // A request's first two words. Its reply repeats them, because replies can come late or twice.
 pub data Heading { verb: Verb, subject: Code }
 
-pub type Command = plan(Delivery) | picks(page: Int) | result(Defects)
+pub type Command = plan(Delivery) | picks(page: Int) | result(Defects) | supplier
 
 // The command is none if the words after the heading are wrong.
 pub data Request { heading: Heading, command: Command? }
@@ -39,6 +40,7 @@ fn parse_command(verb: Verb, arguments: [Str]) -> Command? {
     }
     (:picks, [page]) => :picks(try page.parse_digits(10))
     (:result, [defects]) => :result(try Defects.of(try defects.parse_digits(10)))
+    (:supplier, []) => :supplier
     else => none
   }
 }
@@ -78,4 +80,9 @@ pub fn picks_text(picks: [Pick], page: Int) -> Text fails Refusal {
 
 pub fn verdict_text(defects: Defects, verdict: Verdict) -> Text {
   "defects={defects} verdict={verdict.name}"
+}
+
+pub fn record_text(record: Record) -> Text {
+  "inspection={record.standing.level.name} run={record.standing.run}"
+    + " accepted={record.accepted} rejected={record.rejected}"
 }

@@ -4,11 +4,14 @@ import server/store
 import ./lots { Delivery, Lot }
 import ./plans { Verdict }
 import ./refusal { Refusal }
+import ./suppliers { Outcome, Record }
 import ./tables { Tables }
 import ./units { Code, Defects }
 
-// Lots are never removed, so they're kept on disk.
-pub type State { lots: store.Table<Code, Lot, store.OnDisk> = store.Table() }
+pub type State {
+  lots: store.Table<Code, Lot, store.OnDisk> = store.Table(),  // on disk, since none is removed
+  suppliers: store.Table<Code, Record> = store.Table(),
+}
 
 pub State is store.Tables
 
@@ -31,6 +34,9 @@ fn is_kept(before: Lot?, after: Lot?) -> Bool {
 
 pub fn State.lot(self, code: Code) -> Lot fails Refusal { @lots.get(code) else fail :unknown_lot }
 
+// A supplier has a blank record until its first result.
+pub fn State.record(self, supplier: Code) -> Record { @suppliers.get(supplier) else Record {} }
+
 // Gives a new lot its plan and picks, or returns the ones that it already has.
 pub fn State.plan_lot(edit self, code: Code, delivery: Delivery, tables: Tables, seed: u64) -> Lot
     fails Refusal {
@@ -39,12 +45,13 @@ pub fn State.plan_lot(edit self, code: Code, delivery: Delivery, tables: Tables,
     return known
   }
 
-  lot = Lot(delivery, :normal, tables, seed)
+  lot = Lot(delivery, @record(delivery.supplier).standing.level, tables, seed)
   @lots.insert(code, lot)
   lot
 }
 
-// Judges a lot by its own plan. A repeat gets the same verdict, and changes nothing.
+// Judges a lot by its own plan, and adds it to its supplier's record. A repeat gets the same
+// verdict, and changes nothing.
 pub fn State.report(edit self, code: Code, defects: Defects) -> Verdict fails Refusal {
   lot = @lot(code)
   verdict = lot.plan.verdict(defects)
@@ -54,5 +61,6 @@ pub fn State.report(edit self, code: Code, defects: Defects) -> Verdict fails Re
   }
 
   @lots.put(code, lot.with_result(defects))
+  @suppliers.put(lot.supplier, @record(lot.supplier).after(Outcome { level: lot.level, verdict }))
   verdict
 }

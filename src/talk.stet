@@ -77,5 +77,6 @@ fn run(subject: Code, command: Command, tables: Tables) -> Text {
       verdict = database.change(rules.no_caller(), (state, _) => state.report(subject, defects))
       protocol.verdict_text(defects, verdict)
     }
+    :supplier => protocol.record_text(database.state().record(subject))
   }
 }

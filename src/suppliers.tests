@@ -1,0 +1,72 @@
+// Each character is a lot, planned at the level then in force: '.' is accepted and 'X' rejected.
+fn standing_after(lots: Str) -> Standing {
+  var standing = Standing {}
+  for mark in lots.bytes {
+    verdict: Verdict = if mark == 'X' { :rejected } else { :accepted }
+    standing = standing.after(Outcome { level: standing.level, verdict })
+  }
+
+  standing
+}
+
+test "two rejections within five lots tighten inspection" {
+  expect standing_after(each("XX", "X...X", "X....X.X", "..........XX")).level == :tightened
+  expect standing_after(each("", "X", "X....X")).level == :normal
+}
+
+test "five accepted lots in a row end tightened inspection" {
+  expect standing_after(each("XX....", "XX....X", "XX....X....")).level == :tightened
+  expect standing_after(each("XX.....", "XX.....X")).level == :normal
+}
+
+test "ten in a row at normal earn reduced inspection, and one rejection ends it" {
+  lead_in = each("", ".........X", "XX.....")
+  expect standing_after(lead_in + ".".repeat(9)).level == :normal
+  expect standing_after(lead_in + ".".repeat(each(10, 30))).level == :reduced
+  expect standing_after(lead_in + ".".repeat(10) + "X").level == :normal
+}
+
+test "a lot from an easier level counts against a supplier, but not for it" {
+  tightened = standing_after("XX....")
+  expect tightened.after(Outcome { level: :normal, verdict: :accepted }) == tightened
+  expect tightened.after(Outcome { level: :normal, verdict: :rejected }).run == 0
+}
+
+// A plain version of the rules, which looks back through every verdict that counted.
+data Model { level: Level = :normal, verdicts: List<Verdict> = [], level_began: Int = 0 }
+
+fn Model.add(edit self, outcome: Outcome) {
+  was_easier = (outcome.level, @level) is (:reduced, :normal | :tightened) | (:normal, :tightened)
+  if was_easier and outcome.verdict is :accepted { return }
+  @verdicts.push(outcome.verdict)
+
+  level: Level = match @level {
+    _ if @verdicts.last_items(5).count(verdict => verdict is :rejected) >= 2 => :tightened
+    :reduced if outcome.verdict is :rejected => :normal
+    :tightened if @has_run_of(5) => :normal
+    :normal if @has_run_of(10) => :reduced
+    else => @level
+  }
+
+  if level != @level { @level_began = @verdicts.size }
+  @level = level
+}
+
+fn Model.has_run_of(self, lots: Size) -> Bool {
+  @verdicts[@level_began..].last_items(lots).count(verdict => verdict is :accepted) == lots
+}
+
+type RunLength = Int where 1 <= it <= 12
+
+test "the standing agrees with a look back at the whole history" (
+  runs: List<(Outcome, RunLength)>,
+) {
+  var standing = Standing {}, model = Model {}
+  for (outcome, length) in runs {
+    for _ in 0..length {
+      standing = standing.after(outcome)
+      model.add(outcome)
+      expect standing.level == model.level
+    }
+  }
+}
