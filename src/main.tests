@@ -1,7 +1,8 @@
 // These tests run the real main on a simulated network, disk and clock.
 import tasks
 import server/scenarios {
-  checkpoint, power_loss, run_command, send_sigterm, start, udp_connect_to, write_bytes, write_file,
+  checkpoint, power_loss, run_command, send_sigterm, set_disk_fault, start, udp_connect_to,
+  write_bytes, write_file,
 }
 import ./example
 
@@ -212,5 +213,51 @@ test "the server doesn't start on tables with a mistake" {
   scenarios.run(main, autostart: false, files: [("tables.json", broken)], () => {
     outcome = run_command("--listen 127.0.0.1:8090 --tables tables.json")
     expect outcome.exit_code == 2 and outcome.stderr.contains("rising order")
+  })
+}
+
+// This runs many times, with a crash, a power loss, a full disk or a failed sync at each write.
+test "whatever fails, what a scanner was told stands, and its retry counts once" {
+  with_server(() => {
+    requests = ["PLAN R1 ACME BOTTLE 200", "PICKS R1 1", "RESULT R1 2"]
+    replies = simulate(() => requests.map(request => ask(request)))
+    power_loss()
+    start([])
+
+    if replies[0].starts_with("OK") { expect ask("PICKS R1 1").starts_with("OK") }
+    if replies[2].starts_with("OK") { expect ask("SUPPLIER ACME").ends_with("rejected=1") }
+    for i, request in requests {
+      retried = ask(request)
+      expect retried.starts_with("OK")
+      if replies[i].starts_with("OK") { expect retried == replies[i] }
+    }
+
+    expect ask("SUPPLIER ACME").ends_with("normal run=0 accepted=0 rejected=1")
+  })
+}
+
+test "no verdict is given until it can be saved" {
+  with_server(() => {
+    plan = ask("PLAN R1 ACME BOTTLE 200")
+    set_disk_fault(:full)
+    expect ask("RESULT R1 0") == "ERR RESULT R1 try_again"
+    expect ask("SUPPLIER ACME").ends_with("accepted=0 rejected=0")
+    expect ask("PLAN R1 ACME BOTTLE 200") == plan
+
+    set_disk_fault(:ok)
+    expect ask("RESULT R1 0").ends_with("accepted")
+    expect ask("SUPPLIER ACME").ends_with("accepted=1 rejected=0")
+  })
+}
+
+test "a repeat isn't answered while the first request is still being saved" {
+  with_server(() => {
+    _ = ask("PLAN R1 ACME BOTTLE 200")
+    set_disk_fault(:slow(2s))
+    for _ in 0..2 {
+      expect write_bytes("scanner", "RESULT R1 0", 500ms).bytes().is_empty()
+    }
+
+    for _ in 0..2 { expect ask("") == "OK RESULT R1 defects=0 verdict=accepted" }
   })
 }
