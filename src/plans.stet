@@ -1,6 +1,6 @@
 // Sampling plans, and the levels of inspection that they belong to.
 import json { Json }
-import ./units { Cartons, Defects }
+import ./units { Cartons, Defects, SampleSize }
 
 pub table Level | strictness: Int {
   reduced       | 1
@@ -11,7 +11,7 @@ pub table Level | strictness: Int {
 pub type Verdict = accepted | rejected
 
 // Inspect `sample` cartons, and accept the lot if they hold at most `accept` defects.
-pub data Plan is Json { sample: Cartons, accept: Defects }
+pub data Plan is Json { sample: SampleSize, accept: Defects }
 
 pub fn Plan.verdict(self, defects: Defects) -> Verdict {
   if defects <= @accept { :accepted } else { :rejected }

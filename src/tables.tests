@@ -43,6 +43,7 @@ test "a mistake in the tables is refused, with the reason" {
   expect complaint([row_json(10, tightened: each((19, 0), (20, 2), (40, 4)))]).contains("easier")
   expect complaint([row_json(10, reduced: each((21, 2), (20, 0)))]).contains("easier")
   expect complaint([row_json(10, reduced: (0, 0))]).contains("reduced.sample")
+  expect complaint([row_json(10, tightened: (10_001, 0))]).contains("tightened.sample")
   expect complaint([row_json(10, tightened: (20, -1))]).contains("tightened.accept")
   expect complaint([row_json(10)], item: "cap").contains("A-Z")
   expect complaint([row_json(10)], table_name: "lids").contains("must name one of the tables")
