@@ -23,16 +23,56 @@ fn Layout.picks_through(self, pallet: Int, sample: Cartons, offset: Int) -> Int 
   (@cartons_through(pallet) * sample + offset) / @cartons
 }
 
+// Each pick comes after the one before it, so none is there twice.
+spec fn are_in_order(picks: [Pick]) -> Bool {
+  every i in 0..picks.size {
+    every j in 0..i {
+      picks[j].pallet < picks[i].pallet
+        or (picks[j].pallet == picks[i].pallet and picks[j].carton < picks[i].carton)
+    }
+  }
+}
+
+pub spec fn Layout.holds(self, pick: Pick) -> Bool {
+  pick.pallet >= 1
+    and 1 <= pick.carton <= @per_pallet
+    and (pick.pallet - 1) * @per_pallet + pick.carton <= @cartons
+}
+
+// Whether `count` is less than one away from the pallet's exact share of the sample.
+spec fn Layout.is_fair_share(self, pallet: Int, sample: Int, count: Int) -> Bool {
+  stacked = min(@per_pallet, @cartons - (pallet - 1) * @per_pallet)
+  (count - 1) * @cartons < stacked * sample < (count + 1) * @cartons
+}
+
 // Draws a sample in which every carton is equally likely to be, in the order of a walk along the
 // pallets.
 pub fn draw(layout: Layout, sample: Cartons, edit rng: Rng) -> List<Pick> {
   require sample <= layout.cartons
 
+  claim result.size == sample and are_in_order(result)
+  claim every pick in result { layout.holds(pick) }
+  claim every pallet in 1..layout.pallets() + 1 {
+    layout.is_fair_share(pallet, sample, result.count(pick => pick.pallet == pallet))
+  }
+
   offset = rng.below(layout.cartons)
   var picks = List<Pick>()
   for pallet in 1..layout.pallets() + 1 {
+    invariant picks.size == layout.picks_through(pallet - 1, sample, offset)
+    invariant are_in_order(picks)
+    invariant every pick in picks { pick.pallet < pallet and layout.holds(pick) }
+    invariant every done in 1..pallet {
+      layout.is_fair_share(done, sample, picks.count(pick => pick.pallet == done))
+    }
+
     share = layout.picks_through(pallet, sample, offset) - picks.size
-    picks.append(draw_from_pallet(pallet, layout.cartons_on(pallet), share, edit rng))
+    prove layout.is_fair_share(pallet, sample, share)
+    drawn = draw_from_pallet(pallet, layout.cartons_on(pallet), share, edit rng)
+    prove picks.count(pick => pick.pallet == pallet) == 0
+    prove drawn.count(pick => pick.pallet == pallet) == share
+    prove every done in 1..pallet { drawn.count(pick => pick.pallet == done) == 0 }
+    picks.append(drawn)
   }
 
   picks
@@ -42,8 +82,15 @@ pub fn draw(layout: Layout, sample: Cartons, edit rng: Rng) -> List<Pick> {
 fn draw_from_pallet(pallet: Int, cartons: Int, share: Int, edit rng: Rng) -> List<Pick> {
   require 0 <= share <= cartons
 
+  claim result.size == share and are_in_order(result)
+  claim every pick in result { pick.pallet == pallet and 1 <= pick.carton <= cartons }
+
   var picks = List<Pick>(), passed = 0
   while picks.size < share {
+    invariant picks.size <= share and share - picks.size <= cartons - passed
+    invariant are_in_order(picks)
+    invariant every pick in picks { pick.pallet == pallet and 1 <= pick.carton <= passed }
+
     if rng.below(cartons - passed) < share - picks.size {
       picks.push(Pick { pallet, carton: passed + 1 })
     }
