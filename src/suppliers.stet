@@ -25,6 +25,9 @@ pub fn Record.after(self, outcome: Outcome) -> Record {
 }
 
 pub fn Standing.after(self, outcome: Outcome) -> Standing {
+  claim if outcome.verdict is :accepted { result.level.strictness <= @level.strictness }
+  claim if outcome.verdict is :rejected { result.level is not :reduced }
+
   match outcome.verdict {
     :rejected => @after_rejection()
 
@@ -46,5 +49,43 @@ fn Standing.after_acceptance(self) -> Standing {
     :tightened if run >= run_to_normal => Standing { level: :normal }
     :normal if run >= run_to_reduced => Standing { level: :reduced }
     else => Standing { ..self, run }
+  }
+}
+
+// ## Proofs about a supplier's whole history
+
+// What a standing remembers of all the verdicts that led to it, oldest first.
+pub spec fn Standing.sums_up(self, verdicts: [Verdict]) -> Bool {
+  @run <= verdicts.size and every i in 0..verdicts.size {
+    lots_since = verdicts.size - 1 - i
+    if verdicts[i] is :rejected {
+      @run <= lots_since and (@follows_rejection or lots_since >= 5)
+    }
+  }
+}
+
+spec fn ends_in_good_run(verdicts: [Verdict], lots: Int) -> Bool {
+  verdicts.size >= lots
+    and every i in verdicts.size - lots..verdicts.size { verdicts[i] is :accepted }
+}
+
+pub proof fn new_standing_has_no_history() { claim Standing {}.sums_up([]) }
+
+pub proof fn switching_follows_history(standing: Standing, earlier: [Verdict], outcome: Outcome) {
+  require standing.sums_up(earlier)
+
+  spec next = standing.after(outcome)
+  spec verdicts = earlier + [outcome.verdict]
+
+  claim next.sums_up(verdicts)
+
+  // Inspection only eases after five accepted lots in a row, or ten for reduced.
+  claim if next.level.strictness < standing.level.strictness {
+    ends_in_good_run(verdicts, if next.level is :reduced { 10 } else { 5 })
+  }
+
+  // A second rejection within five lots always tightens it.
+  claim every i in max(earlier.size - 4, 0)..earlier.size {
+    if earlier[i] is :rejected and outcome.verdict is :rejected { next.level is :tightened }
   }
 }
