@@ -24,7 +24,20 @@ pub type Lot {
 
 pub Lot is store.Row
 
+pub spec fn Lot.has_whole_sample(self) -> Bool {
+  @picks.size == @plan.sample
+    and picks.are_in_order(@picks)
+    and every pick in @picks { @layout.holds(pick) }
+}
+
 pub fn Lot.new(delivery: Delivery, level: Level, tables: Tables, seed: u64) -> Lot fails Refusal {
+  claim if succeeds {
+    result.has_whole_sample()
+      and result.matches(delivery)
+      and result.level == level
+      and result.defects is none
+  }
+
   Delivery { supplier, item, cartons, per_pallet } = delivery
   plan = tables.plan(item, cartons, level)
   layout = Layout { cartons, per_pallet: per_pallet else tables.item(item).cartons_per_pallet }

@@ -24,7 +24,7 @@ fn Layout.picks_through(self, pallet: Int, sample: Cartons, offset: Int) -> Int 
 }
 
 // Each pick comes after the one before it, so none is there twice.
-spec fn are_in_order(picks: [Pick]) -> Bool {
+pub spec fn are_in_order(picks: [Pick]) -> Bool {
   every i in 0..picks.size {
     every j in 0..i {
       picks[j].pallet < picks[i].pallet

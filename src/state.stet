@@ -21,7 +21,8 @@ pub State is saved_state.Stored {
   fn rules(before: State, after: State, edit tx: saved_state.Tx) {
     lots_are_kept =
       after.lots.all_changes(before.lots, (_, earlier, later) => is_kept(earlier, later))
-    tx.guard_rule("a lot keeps its first plan, picks and result", lots_are_kept)
+    is_obeyed = tx.keeps_rule("a lot keeps its first plan, picks and result", lots_are_kept)
+    proved require is_obeyed
   }
 }
 
@@ -37,9 +38,23 @@ pub fn State.lot(self, code: Code) -> Lot fails Refusal { @lots.get(code) else f
 // A supplier has a blank record until its first result.
 pub fn State.record(self, supplier: Code) -> Record { @suppliers.get(supplier) else Record {} }
 
+spec fn State.lots_counted(self, supplier: Code) -> Int {
+  record = @suppliers.row(supplier) else return 0
+  record.accepted + record.rejected
+}
+
 // Gives a new lot its plan and picks, or returns the ones that it already has.
 pub fn State.plan_lot(edit self, code: Code, delivery: Delivery, tables: Tables, seed: u64) -> Lot
     fails Refusal {
+  // Asking again, whatever the tables and the seed, gives the same lot or a refusal.
+  claim if (old @lots).row(code) is some(first) {
+    identical(self, old self)
+      and if first.matches(delivery) { succeeds and result == first } else { fails }
+  }
+
+  claim if succeeds { @lots.row(code) == result }
+  claim if succeeds and (old @lots).row(code) is none { result.has_whole_sample() }
+
   if @lots.get(code) is some(known) {
     if not known.matches(delivery) { fail :different_delivery }
     return known
@@ -53,6 +68,21 @@ pub fn State.plan_lot(edit self, code: Code, delivery: Delivery, tables: Tables,
 // Judges a lot by its own plan, and adds it to its supplier's record. A repeat gets the same
 // verdict, and changes nothing.
 pub fn State.report(edit self, code: Code, defects: Defects) -> Verdict fails Refusal {
+  spec planned = (old @lots).row(code)
+
+  claim succeeds == (planned is some(first) and (first.defects is none or first.defects == defects))
+  claim if succeeds and planned is some(first) {
+    (result is :accepted) == (defects <= first.plan.accept) and @lots.row(code)?.defects == defects
+  }
+
+  // Only a lot's first result is counted, and only for that lot's supplier.
+  claim if succeeds and planned is some(first) and first.defects is none {
+    @lots_counted(first.supplier) == (old self).lots_counted(first.supplier) + 1
+      and @suppliers.differs_only_at(old @suppliers, first.supplier)
+  } else {
+    identical(self, old self)
+  }
+
   lot = @lot(code)
   verdict = lot.plan.verdict(defects)
   if lot.defects is some(reported) {
