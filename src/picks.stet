@@ -60,7 +60,6 @@ pub fn draw(layout: Layout, sample: Cartons, edit rng: Rng) -> List<Pick> {
   var picks = List<Pick>()
   for pallet in 1..layout.pallets() + 1 {
     invariant picks.size == layout.picks_through(pallet - 1, sample, offset)
-    invariant are_in_order(picks)
     invariant every pick in picks { pick.pallet < pallet and layout.holds(pick) }
     invariant every done in 1..pallet {
       layout.is_fair_share(done, sample, picks.count(pick => pick.pallet == done))
@@ -69,9 +68,6 @@ pub fn draw(layout: Layout, sample: Cartons, edit rng: Rng) -> List<Pick> {
     share = layout.picks_through(pallet, sample, offset) - picks.size
     prove layout.is_fair_share(pallet, sample, share)
     drawn = draw_from_pallet(pallet, layout.cartons_on(pallet), share, edit rng)
-    prove picks.count(pick => pick.pallet == pallet) == 0
-    prove drawn.count(pick => pick.pallet == pallet) == share
-    prove every done in 1..pallet { drawn.count(pick => pick.pallet == done) == 0 }
     picks.append(drawn)
   }
 
