@@ -30,7 +30,13 @@ pub State is saved_state.Stored {
 fn is_kept(before: Lot?, after: Lot?) -> Bool {
   earlier = before else return true
   later = after else return false
-  earlier.defects is none and later.defects is some(found) and later == earlier.with_result(found)
+  earlier.defects is none
+    and later.supplier == earlier.supplier
+    and later.item == earlier.item
+    and later.layout == earlier.layout
+    and later.level == earlier.level
+    and later.plan == earlier.plan
+    and later.picks == earlier.picks
 }
 
 pub fn State.lot(self, code: Code) -> Lot fails Refusal { @lots.get(code) else fail :unknown_lot }
@@ -54,6 +60,7 @@ pub fn State.plan_lot(edit self, code: Code, delivery: Delivery, tables: Tables,
 
   claim if succeeds { @lots.row(code) == result }
   claim if succeeds and (old @lots).row(code) is none { result.has_whole_sample() }
+  claim identical(@suppliers, old @suppliers)
 
   if @lots.get(code) is some(known) {
     if not known.matches(delivery) { fail :different_delivery }
