@@ -15,3 +15,12 @@
 5. Every pallet gives its share of the sample.
 6. Inspection is only eased by a run of accepted lots, and a run of rejected ones always tightens it.
 7. A plan or a verdict that a scanner was told is never forgotten, even if the power fails.
+
+## Other rules
+- Runs follow the order in which results arrive, and not the order of deliveries.
+- An accepted lot whose plan came from an easier level than the supplier is now on adds to its totals, but not to its run. A rejected lot always counts.
+- The rejection that ends reduced inspection counts as the first of the two that tighten it.
+- The five lots that end tightened inspection don't count toward the ten for reduced.
+- Suppliers aren't listed anywhere, so a misspelled name is a new supplier on normal inspection.
+- A plan never expires, and a lot is never removed. New tables apply only to lots that have no plan yet.
+- On SIGTERM, a request that's under way may get no reply. The scanner sends it again.

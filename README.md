@@ -1,3 +1,72 @@
 # How Many to Inspect
 
-A UDP server that tells a receiving dock how many cartons to sample. SPEC.md describes it.
+A UDP server that tells a receiving dock how many cartons to sample, and which. It judges each lot by the defects found, and tightens or eases inspection as each supplier's record changes.
+
+## Running it
+
+    stet build
+    tmp/main --listen 127.0.0.1:7400 --tables tables.json --data data
+
+Then play a scanner, in bash:
+
+    $ exec 3<>/dev/udp/127.0.0.1/7400
+    $ ask() { echo "$*" >&3; head -n 1 <&3; }
+    $ ask PLAN R1001 ACME BOTTLE 100
+    OK PLAN R1001 inspection=normal sample=13 accept=0 pallets=3 per_pallet=40 pages=1
+    $ ask PICKS R1001 1
+    OK PICKS R1001 page=1/1 1:4 1:9 1:21 1:22 1:37 2:2 2:15 2:18 2:30 2:33 3:5 3:11 3:19
+    $ ask RESULT R1001 0
+    OK RESULT R1001 defects=0 verdict=accepted
+    $ ask SUPPLIER ACME
+    OK SUPPLIER ACME inspection=normal run=1 accepted=1 rejected=0
+
+Picks are random, so yours will differ. **Keep the port on a trusted network.** There's no sign-in, and a reply can be much larger than its request.
+
+## The protocol
+A request is one datagram of words, at most 1,200 bytes, and so is its reply. **Any request is safe to repeat,** so a scanner that hears nothing just sends it again. A reply repeats its request's first two words, so that a late one can be recognized.
+
+| Request | What it does |
+|-|-|
+| `PLAN lot supplier item cartons [per-pallet]` | Gives the lot its plan. `lot` is the dock's own receiving code, which is never reused. Send `per-pallet` if the lot isn't stacked as the tables say. |
+| `PICKS lot page` | Lists the cartons to open as `pallet:carton`, 100 to a page. All three count from 1, and only the last pallet may be partly filled. |
+| `RESULT lot defects` | Gives the verdict: `accepted` for at most `accept` defects, and otherwise `rejected`. |
+| `SUPPLIER supplier` | Shows its level, its current run of accepted lots, and its totals. |
+
+Names are 1 to 40 ASCII letters, digits or `-_./`, and case is ignored. A lot has 1 to 1,000,000 cartons. A datagram that's too long, or doesn't begin with one of these verbs and a name, gets no reply. Other errors look like `ERR PLAN R1001 unknown_item`:
+
+| Reason | Meaning |
+|-|-|
+| `bad_request` | An argument is missing, extra, malformed or out of range. |
+| `unknown_item`, `lot_too_large` | The tables have no plan for this lot. |
+| `unknown_lot`, `no_such_page` | The lot hasn't been given a plan, or hasn't that page. |
+| `different_delivery`, `different_result` | The lot was first sent with other details, or another count, and those stand. |
+| `try_again` | The disk or the store failed. This is the only error after which the request may have been saved. |
+
+## The tables
+[tables.json](tables.json) is an example, for the department to replace with its own. It gives each item a table and its usual cartons per pallet. A lot uses the first row whose `up_to` is at least its size, and the row has a `sample` (at most 10,000) and an `accept` for each level. A lot that's smaller than its sample is inspected in full, with the same `accept`.
+
+The file is read at startup. It's refused if a stricter level has an easier plan: one with a smaller sample, or that takes more defects per carton to fail.
+
+## Switching
+A new supplier starts on normal inspection.
+
+| From | To | After |
+|-|-|-|
+| normal | tightened | 2 rejected lots within 5 |
+| tightened | normal | 5 accepted in a row |
+| normal | reduced | 10 accepted in a row |
+| reduced | normal | 1 rejected |
+
+## What's proved, and what's tested
+These are proved, assuming that the store library works as it says:
+- A saved lot's plan and picks never change, nor does its result once it has one. This is also checked on every save.
+- Asking again gives the first plan, or a refusal. The verdict comes from that plan's `accept`.
+- A lot's first result adds one lot to its supplier's totals, and to nobody else's. A repeat changes nothing.
+- The picks add up exactly to the sample size, each is a carton of the lot, and none is there twice. Each pallet gives its proportional share, rounded up or down.
+- The switching rule only eases inspection after 5 accepted lots in a row, or 10 for reduced. It always tightens after 2 rejections within 5 lots, and never leaves a supplier on reduced after a rejection.
+
+The rest is only tested:
+- That the server gives the switching rule each verdict and plans by its answer, and that a good run does ease inspection. The rule is compared with a plain model.
+- Choosing the plan from the tables, and that every carton is equally likely to be picked.
+- Reading requests and writing replies, including the pages of picks.
+- Scanners that act at once, and that whatever a scanner was told outlasts a crash, a power cut or a full disk.
