@@ -31,11 +31,17 @@ pub spec fn Lot.has_whole_sample(self) -> Bool {
 }
 
 pub fn Lot.new(delivery: Delivery, level: Level, tables: Tables, seed: u64) -> Lot fails Refusal {
+  claim succeeds == tables.covers(delivery.item, delivery.cartons)
   claim if succeeds {
     result.has_whole_sample()
       and result.matches(delivery)
       and result.level == level
+      and tables.prescribes(delivery.item, delivery.cartons, level, result.plan)
       and result.defects is none
+  }
+
+  claim if succeeds and delivery.per_pallet is none {
+    tables.items.get(delivery.item)?.cartons_per_pallet == result.layout.per_pallet
   }
 
   Delivery { supplier, item, cartons, per_pallet } = delivery
