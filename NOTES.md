@@ -4,6 +4,7 @@
 - **What identifies a lot?** The spec doesn't say, but a repeat has to be told from a second delivery of the same size. So the scanner also sends the dock's own receiving code, which has to be unique across all suppliers and items. The server can't tell if the same goods are scanned under a new code.
 - **Is the record the supplier's, or the supplier's for one item?** The spec says "that supplier", so bad caps tighten the inspection of the same supplier's bottles, and good bottles can ease that of its caps. Sampling standards usually keep a record for each product.
 - **How long is a run?** The spec gives no numbers, so these are the usual ones from ANSI/ASQ Z1.4: 2 rejected out of 5 to tighten, 5 accepted to return to normal, 10 accepted to reduce, and 1 rejected to end that. That standard's limit numbers, its approval for reduced inspection and its rule for stopping inspection are left out.
+- **Should `accept` shrink when a lot is smaller than its sample?** It doesn't here. So with normal at 20 cartons and 1 defect, and tightened at 50 and 2, a lot of 20 would pass more easily when tightened. The server refuses to start on such tables, rather than invent an `accept` that the department didn't approve. The cure is a row of their own for the small lots.
 - **Who may report a result?** The spec has no sign-in, so anyone who can reach the port may.
 - **Can a mistake be corrected?** Not here. A mistyped lot size or defect count stands, since a way to replace either would also be a way to ask again.
 
@@ -15,6 +16,7 @@
 5. Every pallet gives its share of the sample.
 6. Inspection is only eased by a run of accepted lots, and a run of rejected ones always tightens it.
 7. A plan or a verdict that a scanner was told is never forgotten, even if the power fails.
+8. A new lot's plan comes from its item's table, in the row for its size, at its supplier's level. A stricter level never gives it an easier plan.
 
 ## Other rules
 - Runs follow the order in which results arrive, and not the order of deliveries.

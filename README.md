@@ -45,7 +45,7 @@ Names are 1 to 40 ASCII letters, digits or `-_./`, and case is ignored. A lot ha
 ## The tables
 [tables.json](tables.json) is an example, for the department to replace with its own. It gives each item a table and its usual cartons per pallet. A lot uses the first row whose `up_to` is at least its size, and the row has a `sample` (at most 10,000) and an `accept` for each level. A lot that's smaller than its sample is inspected in full, with the same `accept`.
 
-The file is read at startup. It's refused if a stricter level has an easier plan: one with a smaller sample, or that takes more defects per carton to fail.
+The file is read at startup. It's refused if a stricter level has an easier plan: one with a smaller sample, or that takes more defects per carton to fail. That goes for every lot size in a row, including those that are inspected in full. The first row starts at one carton, so there a stricter level can't have a larger `accept`.
 
 ## Switching
 A new supplier starts on normal inspection.

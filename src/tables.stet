@@ -11,7 +11,9 @@ pub data Row { up_to: Cartons, reduced: Plan, normal: Plan, tightened: Plan }
 
 pub type Table = List<Row>
   where not it.is_empty() and every i in 1..it.size { it[i - 1].up_to < it[i].up_to },
-    "must have rows, in rising order of up_to"
+    "must have rows, in rising order of up_to",
+    every i in 0..it.size { it[i].has_levels_in_order(smallest_lot(it, i)) },
+    "a stricter level can't be easier for a row's smallest lot, which may be inspected in full"
 
 pub data Item { table: Text, cartons_per_pallet: Cartons }
 
@@ -24,6 +26,19 @@ fn Row.plan(self, level: Level) -> Plan {
     :normal => @normal
     :tightened => @tightened
   }
+}
+
+// Cutting a sample down to the lot's size leaves its `accept` alone, so plans that are in order as
+// they're listed can be out of order for a small lot.
+fn Row.has_levels_in_order(self, cartons: Cartons) -> Bool {
+  not @tightened.for_lot(cartons).is_easier_than(@normal.for_lot(cartons))
+    and not @normal.for_lot(cartons).is_easier_than(@reduced.for_lot(cartons))
+}
+
+fn smallest_lot(rows: [Row], at: Int) -> Cartons {
+  require 0 <= at < rows.size
+
+  if at == 0 { 1 } else { min(rows[at - 1].up_to + 1, rows[at].up_to) }
 }
 
 pub fn Tables.item(self, code: Code) -> Item fails Refusal {
@@ -69,4 +84,57 @@ pub fn Tables.plan(self, item: Code, cartons: Cartons, level: Level) -> Plan fai
   rows = @tables.get(@item(item).table) else panic("each item names one of the tables")
   row = rows.first_where(row => cartons <= row.up_to) else fail :lot_too_large
   row.plan(level).for_lot(cartons)
+}
+
+// ## Proofs that a supplier never gains by a worse record
+
+// It opens at least as many cartons as `other`, and takes no more defects per carton to fail.
+spec fn is_as_strict(plan: Plan, other: Plan) -> Bool {
+  plan.sample >= other.sample
+    and (plan.accept + 1) * other.sample <= (other.accept + 1) * plan.sample
+}
+
+pub proof fn stricter_is_never_easier(
+  tables: Tables,
+  item: Code,
+  cartons: Cartons,
+  lower: Level,
+  higher: Level,
+  lax: Plan,
+  strict: Plan,
+) {
+  require lower.strictness < higher.strictness
+  require tables.prescribes(item, cartons, lower, lax)
+  require tables.prescribes(item, cartons, higher, strict)
+
+  claim is_as_strict(strict, lax)
+
+  spec rows = tables.rows_for(item)
+  if rows.find_where(row => cartons <= row.up_to) is some(at) {
+    spec row = rows[at]
+    spec smallest = smallest_lot(rows, at)
+    prove lax == row.plan(lower).for_lot(cartons)
+    prove strict == row.plan(higher).for_lot(cartons)
+    prove row.has_levels_in_order(smallest)
+    order_holds_for_larger_lots(row.tightened, row.normal, smallest, cartons)
+    order_holds_for_larger_lots(row.normal, row.reduced, smallest, cartons)
+    order_is_transitive(
+      row.tightened.for_lot(cartons),
+      row.normal.for_lot(cartons),
+      row.reduced.for_lot(cartons),
+    )
+  }
+}
+
+proof fn order_holds_for_larger_lots(strict: Plan, lax: Plan, smallest: Cartons, cartons: Cartons) {
+  require smallest <= cartons and is_as_strict(strict, lax)
+  require is_as_strict(strict.for_lot(smallest), lax.for_lot(smallest))
+
+  claim is_as_strict(strict.for_lot(cartons), lax.for_lot(cartons))
+}
+
+proof fn order_is_transitive(strict: Plan, middle: Plan, lax: Plan) {
+  require is_as_strict(strict, middle) and is_as_strict(middle, lax)
+
+  claim is_as_strict(strict, lax)
 }

@@ -48,3 +48,22 @@ test "a mistake in the tables is refused, with the reason" {
   expect complaint([row_json(10)], item: "cap").contains("A-Z")
   expect complaint([row_json(10)], table_name: "lids").contains("must name one of the tables")
 }
+
+// A lot of 20 would be opened in full at both levels, and pass with 2 defects only when tightened.
+// From 30 cartons up, the larger sample makes up for the larger `accept`.
+test "tables are refused if tightening would make a small lot's plan easier" {
+  uneven = row_json(500, tightened: (50, 2))
+  expect complaint([uneven]).contains("smallest lot")
+  expect complaint([row_json(each(19, 28)), uneven]).contains("smallest lot")
+  expect complaint([row_json(29), uneven]) == ""
+}
+
+test "so are tables in which a small lot's normal plan is easier than its reduced one" {
+  uneven = row_json(500, reduced: (8, 0))
+  expect complaint([row_json(14), uneven]).contains("smallest lot")
+  expect complaint([row_json(15), uneven]) == ""
+}
+
+test "a row that follows the largest lot is refused without a panic" {
+  expect complaint([row_json(1_000_000), row_json(each(1, 1_000_000))]).contains("rising order")
+}
