@@ -27,21 +27,29 @@ pub Lot is store.Row
 pub spec fn Lot.has_whole_sample(self) -> Bool {
   @picks.size == @plan.sample
     and picks.are_in_order(@picks)
+    and @layout.is_sampled_evenly(@picks, @plan.sample)
     and every pick in @picks { @layout.holds(pick) }
+}
+
+// What's true of a new lot, whatever its level.
+pub spec fn Lot.is_planned_for(self, delivery: Delivery, tables: Tables) -> Bool {
+  per_pallet = delivery.per_pallet else tables.items.get(delivery.item)?.cartons_per_pallet
+  @is_same_delivery(delivery)
+    and per_pallet == @layout.per_pallet
+    and tables.prescribes(delivery.item, delivery.cartons, @level, @plan)
+    and @has_whole_sample()
+    and @defects is none
+}
+
+pub spec fn Lot.is_same_delivery(self, delivery: Delivery) -> Bool {
+  first = Delivery { supplier: @supplier, item: @item, cartons: @layout.cartons }
+  delivery == first or delivery == Delivery { ..first, per_pallet: @layout.per_pallet }
 }
 
 pub fn Lot.new(delivery: Delivery, level: Level, tables: Tables, seed: u64) -> Lot fails Refusal {
   claim succeeds == tables.covers(delivery.item, delivery.cartons)
   claim if succeeds {
-    result.has_whole_sample()
-      and result.matches(delivery)
-      and result.level == level
-      and tables.prescribes(delivery.item, delivery.cartons, level, result.plan)
-      and result.defects is none
-  }
-
-  claim if succeeds and delivery.per_pallet is none {
-    tables.items.get(delivery.item)?.cartons_per_pallet == result.layout.per_pallet
+    result.level == level and result.is_planned_for(delivery, tables)
   }
 
   Delivery { supplier, item, cartons, per_pallet } = delivery
@@ -52,6 +60,8 @@ pub fn Lot.new(delivery: Delivery, level: Level, tables: Tables, seed: u64) -> L
 }
 
 pub fn Lot.matches(self, delivery: Delivery) -> Bool {
+  claim result == @is_same_delivery(delivery)
+
   delivery.supplier == @supplier
     and delivery.item == @item
     and delivery.cartons == @layout.cartons

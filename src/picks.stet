@@ -8,7 +8,11 @@ pub data Layout { cartons: Cartons, per_pallet: Cartons }
 // Pallets are numbered from 1, and so are the cartons on each.
 pub data Pick { pallet: Int, carton: Int }
 
-pub fn Layout.pallets(self) -> Int { @cartons.ceil_div(@per_pallet) }
+pub fn Layout.pallets(self) -> Int {
+  claim (result - 1) * @per_pallet < @cartons <= result * @per_pallet
+
+  @cartons.ceil_div(@per_pallet)
+}
 
 fn Layout.cartons_through(self, pallet: Int) -> Int { min(pallet * @per_pallet, @cartons) }
 
@@ -45,6 +49,12 @@ spec fn Layout.is_fair_share(self, pallet: Int, sample: Int, count: Int) -> Bool
   (count - 1) * @cartons < stacked * sample < (count + 1) * @cartons
 }
 
+pub spec fn Layout.is_sampled_evenly(self, picks: [Pick], sample: Int) -> Bool {
+  every pallet in 1..@pallets() + 1 {
+    @is_fair_share(pallet, sample, picks.count(pick => pick.pallet == pallet))
+  }
+}
+
 // Draws a sample in which every carton is equally likely to be, in the order of a walk along the
 // pallets.
 pub fn draw(layout: Layout, sample: Cartons, edit rng: Rng) -> List<Pick> {
@@ -52,9 +62,7 @@ pub fn draw(layout: Layout, sample: Cartons, edit rng: Rng) -> List<Pick> {
 
   claim result.size == sample and are_in_order(result)
   claim every pick in result { layout.holds(pick) }
-  claim every pallet in 1..layout.pallets() + 1 {
-    layout.is_fair_share(pallet, sample, result.count(pick => pick.pallet == pallet))
-  }
+  claim layout.is_sampled_evenly(result, sample)
 
   offset = rng.below(layout.cartons)
   var picks = List<Pick>()

@@ -4,7 +4,7 @@ import server/store
 import ./lots { Delivery, Lot }
 import ./plans { Verdict }
 import ./refusal { Refusal }
-import ./suppliers { Outcome, Record }
+import ./suppliers { Outcome, Record, Standing }
 import ./tables { Tables }
 import ./units { Code, Defects }
 
@@ -39,10 +39,29 @@ fn is_kept(before: Lot?, after: Lot?) -> Bool {
     and later.picks == earlier.picks
 }
 
-pub fn State.lot(self, code: Code) -> Lot fails Refusal { @lots.get(code) else fail :unknown_lot }
+pub fn State.lot(self, code: Code) -> Lot fails Refusal {
+  claim if @lots.row(code) is some(saved) { succeeds and result == saved } else { fails }
 
-// A supplier has a blank record until its first result.
-pub fn State.record(self, supplier: Code) -> Record { @suppliers.get(supplier) else Record {} }
+  @lots.get(code) else fail :unknown_lot
+}
+
+pub fn State.record(self, supplier: Code) -> Record {
+  claim result == @saved_record(supplier)
+
+  @suppliers.get(supplier) else Record {}
+}
+
+// A supplier has a blank record, on normal inspection, until its first result.
+spec fn State.saved_record(self, supplier: Code) -> Record {
+  standing = Standing { level: :normal, run: 0, follows_rejection: false }
+  @suppliers.row(supplier) else Record { standing, accepted: 0, rejected: 0 }
+}
+
+spec fn State.keeps_other_lots(self, before: State, code: Code) -> Bool {
+  every other: Code {
+    other == code or identical(@lots.row(other), before.lots.row(other))
+  }
+}
 
 spec fn State.lots_counted(self, supplier: Code) -> Int {
   record = @suppliers.row(supplier) else return 0
@@ -55,12 +74,20 @@ pub fn State.plan_lot(edit self, code: Code, delivery: Delivery, tables: Tables,
   // Asking again, whatever the tables and the seed, gives the same lot or a refusal.
   claim if (old @lots).row(code) is some(first) {
     identical(self, old self)
-      and if first.matches(delivery) { succeeds and result == first } else { fails }
+      and if first.is_same_delivery(delivery) { succeeds and result == first } else { fails }
   }
 
-  claim if succeeds { @lots.row(code) == result }
-  claim if succeeds and (old @lots).row(code) is none { result.has_whole_sample() }
-  claim identical(@suppliers, old @suppliers)
+  // A new lot is only refused if the tables don't cover it, and is planned at its supplier's level.
+  spec is_new = (old @lots).row(code) is none
+  claim if is_new { succeeds == tables.covers(delivery.item, delivery.cartons) }
+  claim if is_new and succeeds {
+    result.level == (old self).saved_record(delivery.supplier).standing.level
+      and result.is_planned_for(delivery, tables)
+  }
+
+  // The lot that's returned is the one that's saved, and nothing else changes.
+  claim if succeeds { @lots.row(code) == result } else { identical(self, old self) }
+  claim @keeps_other_lots(old self, code) and identical(@suppliers, old @suppliers)
 
   if @lots.get(code) is some(known) {
     if not known.matches(delivery) { fail :different_delivery }
