@@ -63,11 +63,6 @@ spec fn State.keeps_other_lots(self, before: State, code: Code) -> Bool {
   }
 }
 
-spec fn State.lots_counted(self, supplier: Code) -> Int {
-  record = @suppliers.row(supplier) else return 0
-  record.accepted + record.rejected
-}
-
 // Gives a new lot its plan and picks, or returns the ones that it already has.
 pub fn State.plan_lot(edit self, code: Code, delivery: Delivery, tables: Tables, seed: u64) -> Lot
     fails Refusal {
@@ -109,9 +104,13 @@ pub fn State.report(edit self, code: Code, defects: Defects) -> Verdict fails Re
     (result is :accepted) == (defects <= first.plan.accept) and @lots.row(code)?.defects == defects
   }
 
+  claim @keeps_other_lots(old self, code)
+
   // Only a lot's first result is counted, and only for that lot's supplier.
   claim if succeeds and planned is some(first) and first.defects is none {
-    @lots_counted(first.supplier) == (old self).lots_counted(first.supplier) + 1
+    earlier = (old self).saved_record(first.supplier)
+    outcome = Outcome { level: first.level, verdict: result }
+    @saved_record(first.supplier).follows(earlier, outcome)
       and @suppliers.differs_only_at(old @suppliers, first.supplier)
   } else {
     identical(self, old self)

@@ -16,7 +16,17 @@ pub data Record { standing: Standing = Standing {}, accepted: Size = 0, rejected
 // A lot's verdict, and the level that its plan came from.
 pub data Outcome { level: Level, verdict: Verdict }
 
+// The verdict's own total has risen by one, and the standing has moved by the switching rule.
+pub spec fn Record.follows(self, earlier: Record, outcome: Outcome) -> Bool {
+  @standing == earlier.standing.after(outcome) and match outcome.verdict {
+    :accepted => @accepted == earlier.accepted + 1 and @rejected == earlier.rejected
+    :rejected => @rejected == earlier.rejected + 1 and @accepted == earlier.accepted
+  }
+}
+
 pub fn Record.after(self, outcome: Outcome) -> Record {
+  claim result.follows(self, outcome)
+
   standing = @standing.after(outcome)
   match outcome.verdict {
     :accepted => Record { ..self, standing, accepted: @accepted + 1 }
