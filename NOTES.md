@@ -17,6 +17,7 @@
 6. Inspection is only eased by a run of accepted lots, and a run of rejected ones always tightens it.
 7. A plan or a verdict that a scanner was told is never forgotten, even if the power fails.
 8. A new lot's plan comes from its item's table, in the row for its size, at its supplier's level. A stricter level never gives it an easier plan.
+9. A supplier's totals count its lots' verdicts. Each first result moves its standing by the switching rule, and nothing else does.
 
 ## Other rules
 - Runs follow the order in which results arrive, and not the order of deliveries.

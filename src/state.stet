@@ -21,8 +21,29 @@ pub State is saved_state.Stored {
   fn rules(before: State, after: State, edit tx: saved_state.Tx) {
     lots_are_kept =
       after.lots.all_changes(before.lots, (_, earlier, later) => is_kept(earlier, later))
-    is_obeyed = tx.keeps_rule("a lot keeps its first plan, picks and result", lots_are_kept)
-    proved require is_obeyed
+    keeps_lots = tx.keeps_rule("a lot keeps its first plan, picks and result", lots_are_kept)
+    proved require keeps_lots
+
+    keeps_levels =
+      tx.keeps_rule("a lot starts open, at its supplier's level", new_lots_are_fair(before, after))
+    proved require keeps_levels
+
+    keeps_totals =
+      tx.keeps_rule("a supplier's totals count its verdicts", totals_add_up(before, after))
+    proved require keeps_totals
+
+    keeps_standings =
+      tx.keeps_rule("a standing follows the results", standings_follow_results(before, after))
+    proved require keeps_standings
+
+    // This one is only proved, since checking it would count the picks on each pallet.
+    if not tx.skips_proof {
+      proved require every code: Code {
+        if before.lots.row(code) is none and after.lots.row(code) is some(lot) {
+          lot.has_whole_sample()
+        }
+      }
+    }
   }
 }
 
@@ -37,6 +58,54 @@ fn is_kept(before: Lot?, after: Lot?) -> Bool {
     and later.level == earlier.level
     and later.plan == earlier.plan
     and later.picks == earlier.picks
+}
+
+fn new_lots_are_fair(before: State, after: State) -> Bool {
+  after.lots.all_changes(before.lots, (_, earlier, later) => {
+    (none, some(lot)) = (earlier, later) else return true
+    lot.defects is none and lot.level == before.record(lot.supplier).standing.level
+  })
+}
+
+fn totals_add_up(before: State, after: State) -> Bool {
+  after.lots.totals_match(
+    before.lots,
+    key: lot => lot.supplier,
+    amount: lot => if verdict_of(lot) == :accepted { 1 } else { 0 },
+    totals: after.suppliers,
+    totals_before: before.suppliers,
+    total: record => record.accepted,
+  )
+    and after.lots.totals_match(
+      before.lots,
+      key: lot => lot.supplier,
+      amount: lot => if verdict_of(lot) == :rejected { 1 } else { 0 },
+      totals: after.suppliers,
+      totals_before: before.suppliers,
+      total: record => record.rejected,
+    )
+}
+
+// Each result moves its supplier's standing by the switching rule, and nothing else moves one.
+fn standings_follow_results(before: State, after: State) -> Bool {
+  results_move_standings = after.lots.all_changes(before.lots, (_, _, later) => {
+    lot = later else return true
+    verdict = verdict_of(lot) else return true
+    after.record(lot.supplier).standing
+      == before.record(lot.supplier).standing.after(Outcome { level: lot.level, verdict })
+  })
+
+  results_move_standings and after.suppliers.all_changes(before.suppliers, (supplier, _, _) => {
+    earlier = before.record(supplier)
+    later = after.record(supplier)
+    later.accepted != earlier.accepted or later.rejected != earlier.rejected
+  })
+}
+
+// The rules work this out for themselves, so that a slip in `Plan.verdict` would break them.
+fn verdict_of(lot: Lot) -> Verdict? {
+  defects = try lot.defects
+  if defects > lot.plan.accept { :rejected } else { :accepted }
 }
 
 pub fn State.lot(self, code: Code) -> Lot fails Refusal {

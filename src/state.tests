@@ -6,8 +6,8 @@ fn bottles(level: Level = :normal, seed: u64 = 1) -> Lot {
   Lot(Delivery { supplier: "ACME", item: "BOTTLE", cartons: 200 }, level, example.load(), seed)
 }
 
-// Returns whether the rules allow an edit of a state that has the lots OPEN and JUDGED.
-fn is_allowed(make_edit: fn(edit State) fails Refusal) -> Bool {
+// Returns the rule that an edit breaks, of a state that has the lots OPEN and JUDGED.
+fn rule_broken_by(make_edit: fn(edit State) fails Refusal) -> Text? {
   var before = State {}
   for code in ["OPEN", "JUDGED"] { before.lots.insert(code, bottles()) }
   _ = before.report("JUDGED", 5)
@@ -15,17 +15,65 @@ fn is_allowed(make_edit: fn(edit State) fails Refusal) -> Bool {
   var after = copy before, tx = saved_state.fake_tx("", Moment.epoch())
   make_edit(edit after)
   saved_state.run_rules(before, after, edit tx)
-  tx.broken_rule is none
+  tx.broken_rule.map(rule => "{rule.text()}")
 }
 
+const lot_rule = "a lot keeps its first plan, picks and result"
+const level_rule = "a lot starts open, at its supplier's level"
+const totals_rule = "a supplier's totals count its verdicts"
+const standing_rule = "a standing follows the results"
+
 test "a lot can't be given another plan or other picks, or be removed" {
-  expect not is_allowed(state => state.lots.put("OPEN", bottles(level: :reduced)))
-  expect not is_allowed(state => state.lots.put("OPEN", bottles(seed: 2).with_result(0)))
-  expect not is_allowed(state => { _ = state.lots.remove("OPEN") })
+  expect lot_rule == rule_broken_by(state => state.lots.put("OPEN", bottles(level: :reduced)))
+  expect lot_rule
+    == rule_broken_by(state => state.lots.put("OPEN", bottles(seed: 2).with_result(0)))
+  expect lot_rule == rule_broken_by(state => { _ = state.lots.remove("OPEN") })
 }
 
 test "a result can be given, but not changed or withdrawn" {
-  expect is_allowed(state => { _ = state.report("OPEN", 0) })
-  expect not is_allowed(state => state.lots.put("JUDGED", bottles().with_result(0)))
-  expect not is_allowed(state => state.lots.put("JUDGED", bottles()))
+  expect rule_broken_by(state => { _ = state.report("OPEN", 0) }) is none
+  expect lot_rule == rule_broken_by(state => state.lots.put("JUDGED", bottles().with_result(0)))
+  expect lot_rule == rule_broken_by(state => state.lots.put("JUDGED", bottles()))
+}
+
+test "a new lot can't choose its own level, or arrive with a result" {
+  expect rule_broken_by(state => state.lots.put("NEW", bottles())) is none
+  lot = each(bottles(level: :reduced), bottles(level: :tightened), bottles().with_result(0))
+  expect level_rule == rule_broken_by(state => state.lots.put("NEW", lot))
+}
+
+// Rejects the lot OPEN, which is ACME's, but counts it as it's told to.
+fn State.reject_and_count(edit self, supplier: Code, verdicts: [Verdict]) {
+  @lots.put("OPEN", bottles().with_result(9))
+  for verdict in verdicts {
+    @suppliers.put(supplier, @record(supplier).after(Outcome { level: :normal, verdict }))
+  }
+}
+
+test "a result has to be counted once, as its own verdict and for its own supplier" {
+  expect rule_broken_by(state => state.reject_and_count("ACME", [:rejected])) is none
+  expect totals_rule == rule_broken_by(state => state.reject_and_count("ACME", []))
+  expect totals_rule == rule_broken_by(state => state.reject_and_count("ACME", [:accepted]))
+  expect totals_rule == rule_broken_by(state => state.reject_and_count("BEST", [:rejected]))
+  expect totals_rule
+    == rule_broken_by(state => state.reject_and_count("ACME", [:rejected, :rejected]))
+}
+
+test "a supplier's record can't be wiped" {
+  expect totals_rule == rule_broken_by(state => state.suppliers.put("ACME", Record {}))
+  expect totals_rule == rule_broken_by(state => { _ = state.suppliers.remove("ACME") })
+}
+
+fn State.set_level(edit self, supplier: Code, level: Level) {
+  var record = @record(supplier)
+  record.standing.level = level
+  @suppliers.put(supplier, record)
+}
+
+test "a level can't move without a result, or stay when a result should move it" {
+  expect standing_rule == rule_broken_by(state => state.set_level(each("ACME", "BEST"), :reduced))
+  expect standing_rule == rule_broken_by(state => {
+    _ = state.report("OPEN", 9)
+    state.set_level("ACME", :normal)
+  })
 }
