@@ -99,3 +99,57 @@ pub proof fn switching_follows_history(standing: Standing, earlier: [Verdict], o
     if earlier[i] is :rejected and outcome.verdict is :rejected { next.level is :tightened }
   }
 }
+
+// ## Proof that the level is exactly the one that README.md's table gives
+
+// Every verdict that counted, oldest first, and how many of them came before the present level.
+pub spec data History { level: Level, verdicts: List<Verdict>, level_began: Int }
+
+spec fn History.after(self, outcome: Outcome) -> History {
+  was_easier = (outcome.level, @level) is (:reduced, :normal | :tightened) | (:normal, :tightened)
+  if was_easier and outcome.verdict is :accepted { return self }
+
+  verdicts = @verdicts + [outcome.verdict]
+  at_this_level = verdicts.size - @level_began
+  level: Level = match @level {
+    :normal if outcome.verdict is :rejected and @has_rejection_in_last(4) => :tightened
+    :tightened if at_this_level >= 5 and ends_in_good_run(verdicts, 5) => :normal
+    :normal if at_this_level >= 10 and ends_in_good_run(verdicts, 10) => :reduced
+    :reduced if outcome.verdict is :rejected => :normal
+    else => @level
+  }
+
+  History {
+    level,
+    verdicts,
+    level_began: if level == @level { @level_began } else { verdicts.size },
+  }
+}
+
+spec fn History.has_rejection_in_last(self, lots: Int) -> Bool {
+  any i in max(@verdicts.size - lots, 0)..@verdicts.size { @verdicts[i] is :rejected }
+}
+
+// The run reaches back just to the last rejection, or else to when inspection last eased.
+pub spec fn Standing.agrees_with(self, history: History) -> Bool {
+  run_began = history.verdicts.size - @run
+  @level == history.level
+    and 0 <= history.level_began <= run_began
+    and ends_in_good_run(history.verdicts, @run)
+    and if @follows_rejection {
+      @level is not :reduced and run_began > 0 and history.verdicts[run_began - 1] is :rejected
+    } else {
+      run_began == history.level_began and not history.has_rejection_in_last(4)
+    }
+}
+
+pub proof fn new_standing_agrees_with_table() {
+  claim Standing {}.agrees_with(History { level: :normal, verdicts: [], level_began: 0 })
+}
+
+pub proof fn switching_agrees_with_table(standing: Standing, history: History, outcome: Outcome) {
+  require standing.agrees_with(history)
+
+  // It only fails to return if a run overflows, after 2^56 lots.
+  claim if standing.after(outcome) returns next { next.agrees_with(history.after(outcome)) }
+}
