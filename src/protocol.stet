@@ -65,17 +65,47 @@ pub fn Heading.error(self, reason: Str) -> Text { "ERR {@words()} {reason}\n" }
 
 fn page_count(picks: [Pick]) -> Int { picks.size.ceil_div(picks_per_page) }
 
+// The pages as README.md describes them, without the code's constant or its arithmetic.
+spec fn last_page(picks: [Pick]) -> Int { (picks.size + 99) / 100 }
+
+spec fn picks_on_page(picks: [Pick], page: Int) -> [Pick] {
+  if 1 <= page <= last_page(picks) {
+    picks[page * 100 - 100..min(page * 100, picks.size)]
+  } else {
+    []
+  }
+}
+
+spec fn word_for(pick: Pick) -> [u8] {
+  signed_decimal(pick.pallet) + [':'] + signed_decimal(pick.carton)
+}
+
 pub fn plan_text(lot: Lot) -> Text {
+  claim result.ends_with(" pages={last_page(lot.picks)}")
+
   "inspection={lot.level.name} sample={lot.plan.sample} accept={lot.plan.accept}"
     + " pallets={lot.layout.pallets()} per_pallet={lot.layout.per_pallet}"
     + " pages={page_count(lot.picks)}"
 }
 
 pub fn picks_text(picks: [Pick], page: Int) -> Text fails Refusal {
+  claim succeeds == (1 <= page <= last_page(picks))
+
+  // After its first word, the text has just this page's picks, with a word for each.
+  claim if succeeds {
+    result.parts(' ')[1..] == picks_on_page(picks, page).map(word_for)
+  }
+
   pages = page_count(picks)
   if not (1 <= page <= pages) { fail :no_such_page }
   shown = picks[(page - 1) * picks_per_page..].first_items(picks_per_page)
-  "page={page}/{pages} {shown.map(pick => "{pick.pallet}:{pick.carton}").join(" ")}"
+  words = shown.map(pick => "{pick.pallet}:{pick.carton}")
+  prove shown == picks_on_page(picks, page)
+  prove every i in 0..words.size { words[i] == word_for(shown[i]) }
+  prove every word in words { not word.has(' ') }
+  proof joined_words_split_back(words)
+  proof parts_join("page={page}/{pages}", ' ', words.join(" "))
+  "page={page}/{pages} {words.join(" ")}"
 }
 
 pub fn verdict_text(defects: Defects, verdict: Verdict) -> Text {
@@ -85,4 +115,46 @@ pub fn verdict_text(defects: Defects, verdict: Verdict) -> Text {
 pub fn record_text(record: Record) -> Text {
   "inspection={record.standing.level.name} run={record.standing.run}"
     + " accepted={record.accepted} rejected={record.rejected}"
+}
+
+// ## Proofs that a scanner sees each pick exactly once
+
+pub proof fn pages_hold_every_pick(picks: [Pick]) {
+  claim range_list(1, last_page(picks) + 1).flat_map(page => picks_on_page(picks, page)) == picks
+
+  first_pages_hold_first_picks(picks, last_page(picks))
+}
+
+proof fn first_pages_hold_first_picks(picks: [Pick], pages: Int) {
+  require 0 <= pages <= last_page(picks)
+
+  claim range_list(1, pages + 1).flat_map(page => picks_on_page(picks, page))
+    == picks[..min(pages * 100, picks.size)]
+
+  if pages > 0 {
+    first_pages_hold_first_picks(picks, pages - 1)
+    flat_map_join(range_list(1, pages), [pages], page => picks_on_page(picks, page))
+  }
+}
+
+pub proof fn different_picks_read_differently(pick: Pick, other: Pick) {
+  claim (word_for(pick) == word_for(other)) == (pick == other)
+
+  joined_parts_match(
+    signed_decimal(pick.pallet),
+    signed_decimal(pick.carton),
+    ':',
+    signed_decimal(other.pallet),
+    signed_decimal(other.carton),
+  )
+}
+
+proof fn joined_words_split_back(words: [Text]) {
+  require words.size > 0 and every word in words { not word.has(' ') }
+
+  claim words.join(" ").parts(' ') == words.map(word => word.bytes)
+
+  last = words.size - 1
+  parts_join(words[..last].join(" "), ' ', words[last])
+  if last > 0 { joined_words_split_back(words[..last]) }
 }

@@ -5,6 +5,15 @@ test "the longest page of picks fits in a datagram" {
   expect heading.ok(picks_text(picks, 10_000)).size <= max_datagram_size
 }
 
+test "the last page holds the last pick, whether or not it's full" {
+  (size, pages) = each((1, 1), (99, 1), (100, 1), (101, 2), (200, 2), (10_000, 100))
+  picks = List.filled_by(size, i => Pick { pallet: 7, carton: i + 1 })
+  text = picks_text(picks, pages)
+  expect text.starts_with("page={pages}/{pages} 7:{pages * 100 - 99}")
+    and text.ends_with(" 7:{size}")
+  expect picks_text(picks, pages + 1) fails :no_such_page
+}
+
 test "whatever follows a heading, the request can be answered" (verb: Verb, rest: Text) {
   expect parse("{verb.name} r1 {rest}")?.heading == Heading { verb, subject: "R1" }
 }
