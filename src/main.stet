@@ -10,9 +10,16 @@ import tasks
 import server/config
 import server/saved_state
 import server/saved_state_disk
-import ./state { database }
+import ./lots { Lot }
+import ./state { State, database }
 import ./tables { Tables }
 import ./talk
+
+// There's no way to plan or judge a lot that goes round the claims of these functions.
+claim never uses Lot.new except [State.plan_lot]
+claim never uses Lot.with_result except [State.report]
+claim never uses State.plan_lot except [talk.run]
+claim never uses State.report except [talk.run]
 
 data Options is cli.Cli {
   listen: net.Address,  // where scanners send their requests

@@ -4,11 +4,14 @@ import net
 import tasks
 import server/rules
 import server/store
+import ./lots { Lot }
+import ./plans { Verdict }
 import ./protocol { Command, Request }
 import ./refusal { Refusal }
-import ./state { database }
+import ./state { State, database }
+import ./suppliers { Record }
 import ./tables { Tables }
-import ./units { Code }
+import ./units { Code, Defects }
 
 // More requests than this wait in the socket's buffer, or are dropped and sent again.
 const max_open_requests = 256
@@ -60,6 +63,30 @@ fn reply_to(request: Request, tables: Tables) -> Text {
 }
 
 fn run(subject: Code, command: Command, tables: Tables) -> Text {
+  // A lot is only planned or judged by a request that names it, and with that request's details.
+  claim before State.plan_lot(_, code, delivery, used, _) {
+    code == subject and command == :plan(delivery) and identical(used, tables)
+  }
+
+  claim before State.report(_, code, defects) { code == subject and command == :result(defects) }
+
+  // The reply is made from what the state answered about the request's own subject.
+  claim if succeeds and command is :plan(_) {
+    any State.plan_lot(_, _, _, _, _) returned lot { shows_plan(result, lot) }
+  }
+
+  claim if succeeds and command is :picks(page) {
+    any State.lot(_, code) returned lot { code == subject and shows_picks(result, lot, page) }
+  }
+
+  claim if succeeds and command is :result(defects) {
+    any State.report(_, _, _) returned verdict { shows_verdict(result, defects, verdict) }
+  }
+
+  claim if succeeds and command is :supplier {
+    any State.record(_, code) returned record { code == subject and shows_record(result, record) }
+  }
+
   match command {
     :plan(delivery) => {
       seed = Random.bytes(8).load_le64(0)
@@ -80,3 +107,15 @@ fn run(subject: Code, command: Command, tables: Tables) -> Text {
     :supplier => protocol.record_text(database.state().record(subject))
   }
 }
+
+spec fn shows_plan(text: Text, lot: Lot) -> Bool { text == protocol.plan_text(lot) }
+
+spec fn shows_picks(text: Text, lot: Lot, page: Int) -> Bool {
+  protocol.picks_text(lot.picks, page) returns shown and text == shown
+}
+
+spec fn shows_verdict(text: Text, defects: Defects, verdict: Verdict) -> Bool {
+  text == protocol.verdict_text(defects, verdict)
+}
+
+spec fn shows_record(text: Text, record: Record) -> Bool { text == protocol.record_text(record) }
