@@ -130,6 +130,23 @@ test "runs of bad and good lots move a supplier, and no other, through the level
   })
 }
 
+test "a power failure after each lot doesn't interrupt a run, or hide an earlier rejection" {
+  with_server(() => {
+    for i, (defects, standing) in [
+      (2, "normal run=0"),
+      (0, "normal run=1"),
+      (2, "tightened run=0"),
+      (0, "tightened run=1"),
+      (0, "tightened run=2"),
+    ] {
+      _ = inspect("R{i}", defects)
+      power_loss()
+      start([])
+      expect ask("SUPPLIER ACME").contains("inspection={standing} ")
+    }
+  })
+}
+
 test "holding a lot back until inspection eases gains nothing" {
   with_server(() => {
     for i in 0..2 { _ = inspect("BAD{i}", 9) }
@@ -158,6 +175,17 @@ test "a result that several scanners send at once counts once" {
     replies = simulate(only: [], () => tasks.map_index(3, i => ask("RESULT R1 2", "scanner-{i}")))
     expect replies.all(reply => reply == "OK RESULT R1 defects=2 verdict=rejected")
     expect ask("SUPPLIER ACME").ends_with("normal run=0 accepted=0 rejected=1")
+  })
+}
+
+test "two of a supplier's lots that are rejected at the same moment both count" {
+  with_server(() => {
+    lots = ["R1", "R2"]
+    for lot in lots { _ = ask("PLAN {lot} ACME BOTTLE 200") }
+    replies =
+      simulate(only: [], () => tasks.map(lots, lot => ask("RESULT {lot} 2", "scanner-{lot}")))
+    expect replies == lots.map(lot => "OK RESULT {lot} defects=2 verdict=rejected")
+    expect ask("SUPPLIER ACME").ends_with("tightened run=0 accepted=0 rejected=2")
   })
 }
 
@@ -259,5 +287,18 @@ test "a repeat isn't answered while the first request is still being saved" {
     }
 
     for _ in 0..2 { expect ask("") == "OK RESULT R1 defects=0 verdict=accepted" }
+  })
+}
+
+// Otherwise a power failure could take back a sample that a scanner had already seen.
+test "no picks are shown while their plan is still being saved" {
+  with_server(() => {
+    udp_connect_to("scanner", scenarios.port)
+    set_disk_fault(:slow(2s))
+    expect write_bytes("scanner", "PLAN R1 ACME BOTTLE 200", 500ms).bytes().is_empty()
+    expect ask("PICKS R1 1", "other") == "ERR PICKS R1 unknown_lot"
+
+    expect ask("").starts_with("OK PLAN R1")
+    expect ask("PICKS R1 1", "other").starts_with("OK PICKS R1")
   })
 }
