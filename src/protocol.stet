@@ -131,22 +131,11 @@ proof fn first_pages_hold_first_picks(picks: [Pick], pages: Int) {
   claim range_list(1, pages + 1).flat_map(page => picks_on_page(picks, page))
     == picks[..min(pages * 100, picks.size)]
 
-  if pages > 0 {
-    first_pages_hold_first_picks(picks, pages - 1)
-    flat_map_join(range_list(1, pages), [pages], page => picks_on_page(picks, page))
-  }
+  if pages > 0 { first_pages_hold_first_picks(picks, pages - 1) }
 }
 
 pub proof fn different_picks_read_differently(pick: Pick, other: Pick) {
   claim (word_for(pick) == word_for(other)) == (pick == other)
-
-  joined_parts_match(
-    signed_decimal(pick.pallet),
-    signed_decimal(pick.carton),
-    ':',
-    signed_decimal(other.pallet),
-    signed_decimal(other.carton),
-  )
 }
 
 proof fn joined_words_split_back(words: [Text]) {
@@ -155,6 +144,5 @@ proof fn joined_words_split_back(words: [Text]) {
   claim words.join(" ").parts(' ') == words.map(word => word.bytes)
 
   last = words.size - 1
-  parts_join(words[..last].join(" "), ' ', words[last])
   if last > 0 { joined_words_split_back(words[..last]) }
 }
