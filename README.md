@@ -58,15 +58,33 @@ A new supplier starts on normal inspection.
 | reduced | normal | 1 rejected |
 
 ## What's proved, and what's tested
-These are proved, assuming that the store library works as it says:
-- A saved lot's plan and picks never change, nor does its result once it has one. This is also checked on every save.
-- Asking again gives the first plan, or a refusal. The verdict comes from that plan's `accept`.
-- A lot's first result adds one lot to its supplier's totals, and to nobody else's. A repeat changes nothing.
-- The picks add up exactly to the sample size, each is a carton of the lot, and none is there twice. Each pallet gives its proportional share, rounded up or down.
-- The switching rule only eases inspection after 5 accepted lots in a row, or 10 for reduced. It always tightens after 2 rejections within 5 lots, and never leaves a supplier on reduced after a rejection.
+These are proved of the calls that finish, assuming that the store library works as it says.
 
-The rest is only tested:
-- That the server gives the switching rule each verdict and plans by its answer, and that a good run does ease inspection. The rule is compared with a plain model.
-- Choosing the plan from the tables, and that every carton is equally likely to be picked.
-- Reading requests and writing replies, including the pages of picks.
-- Scanners that act at once, and that whatever a scanner was told outlasts a crash, a power cut or a full disk.
+**Plans**
+- A new lot gets a plan exactly when its item's table has a row for its size. Its `sample` and `accept` are that row's, at the level in its supplier's saved record, with the sample cut down to the lot's size.
+- With any tables that pass the checks at startup, a stricter level never gives a lot an easier plan.
+- Asking again with the same details gives the first plan and picks. Other details are refused.
+
+**Picks**
+- A lot's picks add up exactly to its sample size, each is a carton of the lot, and none is there twice. Each pallet gives its proportional share, rounded up or down.
+- The pages from 1 to the plan's `pages` together spell out each pick exactly once, as `pallet:carton`. Any other page is refused.
+
+**Results**
+- A planned lot's first result is always taken, and its verdict comes from that lot's own `accept`. A repeat gets the same verdict, another count is refused, and neither changes anything.
+- A first result adds one to the right total of the lot's supplier, and moves that supplier's saved standing by the switching rule. No other supplier is affected.
+- A lot is only planned or judged by a request that names it, with that request's details. Every other lot is left alone. An `OK` reply's body is made from that request's own lot, verdict or record.
+
+**Switching**
+- The level moves exactly when the table under Switching says, counting the lots that NOTES.md says count. This is proved for a new supplier, and from any history to the one with one more result.
+
+**Every save** is proved to keep these rules, and is also checked against them as the server runs:
+- A saved lot's plan and picks never change, nor does its result once it has one.
+- A new lot has no result, and is marked with its supplier's level.
+- A supplier's totals and standing change only with its lots' results, and as they dictate. The rules look at what a save changes, and don't recount older records.
+
+The proofs begin with a parsed request, and end with the body of its reply. The rest is only tested:
+- Reading the tables' file and the requests, and sending each reply to its scanner.
+- The wording of replies, apart from the picks and a plan's `pages`. That includes printing the right `sample`, `accept`, verdict and totals, giving the right reason for a refusal, and fitting in a datagram.
+- That every carton is equally likely to be picked, and that each lot gets a fresh draw.
+- Scanners that act at once, that nothing is told before it's saved, and that it then outlasts a crash, a power cut or a full disk.
+- That no request makes the server panic, and that it copes with the largest lots.
