@@ -44,3 +44,13 @@ test "no carton is a safer place for a defect, even with fewer picks than pallet
   // The standard deviation is under 50.
   expect counts.size == 10 and counts.all((_, count) => (count - 1000 * sample).abs() < 150)
 }
+
+// Two lines take turns to fill the pallets, and one of them is faulty. This is tables.json's
+// reduced plan for 6,400 bottles, which accepts 4 defects.
+test "a lot in which every other pallet is bad is rejected" {
+  var rng = random.new(4)
+  for _ in 0..100 {
+    picks = draw(Layout { cartons: 6400, per_pallet: 40 }, 80, edit rng)
+    expect picks.count(pick => pick.pallet % 2 == 0) > 4
+  }
+}
