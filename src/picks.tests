@@ -54,3 +54,35 @@ test "a lot in which every other pallet is bad is rejected" {
     expect picks.count(pick => pick.pallet % 2 == 0) > 4
   }
 }
+
+// Returns how often each sample came up. A sample has a bit for each carton of the lot.
+fn tally_samples(layout: Layout, sample: Cartons, draws: Int, edit rng: Rng) -> Map<Int, Int> {
+  var tally = Map<Int, Int>()
+  for _ in 0..draws {
+    picks = draw(layout, sample, edit rng)
+    tally.increment(
+      picks.sum(pick => 1 << ((pick.pallet - 1) * layout.per_pallet + pick.carton - 1))
+    )
+  }
+
+  tally
+}
+
+test "no set of bad cartons is missed more often than if each carton were picked on its own" {
+  draws = 4000
+  var rng = random.new(5)
+  for cartons in 1..=8 {
+    for per_pallet in 1..=cartons {
+      for sample in 1..cartons {
+        tally = tally_samples(Layout { cartons, per_pallet }, sample, draws, edit rng)
+        for bad in 1..(1 << cartons) {
+          misses = tally.map((picked, count) => if (picked & bad) == 0 { count } else { 0 }).sum()
+          chance = (1.0 - F64(sample) / F64(cartons)).powi(u8(bad).count_ones())
+
+          // The standard deviation is under 0.008.
+          expect F64(misses) / F64(draws) < chance + 0.035
+        }
+      }
+    }
+  }
+}
