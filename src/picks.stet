@@ -27,6 +27,14 @@ fn Layout.picks_through(self, pallet: Int, sample: Cartons, offset: Int) -> Int 
   (@cartons_through(pallet) * sample + offset) / @cartons
 }
 
+// Draws one of the offsets for which `picks_through` this pallet is `picked`. Each pallet needs a
+// new one. A single offset would put the picks at a fixed stride, and so could miss a fault that
+// recurs, as on every other pallet.
+fn Layout.draw_offset(self, pallet: Int, sample: Cartons, picked: Int, edit rng: Rng) -> Int {
+  ahead = picked * @cartons - @cartons_through(pallet) * sample
+  max(ahead, 0) + rng.below(@cartons - ahead.abs())
+}
+
 // Each pick comes after the one before it, so none is there twice.
 pub spec fn are_in_order(picks: [Pick]) -> Bool {
   every i in 0..picks.size {
@@ -49,6 +57,12 @@ spec fn Layout.is_fair_share(self, pallet: Int, sample: Int, count: Int) -> Bool
   (count - 1) * @cartons < stacked * sample < (count + 1) * @cartons
 }
 
+// The same, for all the pallets up to and including this one.
+spec fn Layout.is_fair_total(self, pallet: Int, sample: Int, count: Int) -> Bool {
+  stacked = min(pallet * @per_pallet, @cartons)
+  (count - 1) * @cartons < stacked * sample < (count + 1) * @cartons
+}
+
 pub spec fn Layout.is_sampled_evenly(self, picks: [Pick], sample: Int) -> Bool {
   every pallet in 1..@pallets() + 1 {
     @is_fair_share(pallet, sample, picks.count(pick => pick.pallet == pallet))
@@ -56,23 +70,24 @@ pub spec fn Layout.is_sampled_evenly(self, picks: [Pick], sample: Int) -> Bool {
 }
 
 // Draws a sample in which every carton is equally likely to be, in the order of a walk along the
-// pallets.
+// pallets. Their shares are rounded by Chromy's sequential method.
 pub fn draw(layout: Layout, sample: Cartons, edit rng: Rng) -> List<Pick> {
   require sample <= layout.cartons
 
   claim result.size == sample and are_in_order(result)
   claim every pick in result { layout.holds(pick) }
   claim layout.is_sampled_evenly(result, sample)
+  claim never panics
 
-  offset = rng.below(layout.cartons)
   var picks = List<Pick>()
   for pallet in 1..layout.pallets() + 1 {
-    invariant picks.size == layout.picks_through(pallet - 1, sample, offset)
+    invariant layout.is_fair_total(pallet - 1, sample, picks.size)
     invariant every pick in picks { pick.pallet < pallet and layout.holds(pick) }
     invariant every done in 1..pallet {
       layout.is_fair_share(done, sample, picks.count(pick => pick.pallet == done))
     }
 
+    offset = layout.draw_offset(pallet - 1, sample, picks.size, edit rng)
     share = layout.picks_through(pallet, sample, offset) - picks.size
     prove layout.is_fair_share(pallet, sample, share)
     drawn = draw_from_pallet(pallet, layout.cartons_on(pallet), share, edit rng)
