@@ -63,9 +63,11 @@ spec fn Layout.is_fair_total(self, pallet: Int, sample: Int, count: Int) -> Bool
   (count - 1) * @cartons < stacked * sample < (count + 1) * @cartons
 }
 
+// With fewer picks than pallets, fair shares alone would let them bunch at one end of the lot.
 pub spec fn Layout.is_sampled_evenly(self, picks: [Pick], sample: Int) -> Bool {
   every pallet in 1..@pallets() + 1 {
     @is_fair_share(pallet, sample, picks.count(pick => pick.pallet == pallet))
+      and @is_fair_total(pallet, sample, picks.count(pick => pick.pallet <= pallet))
   }
 }
 
@@ -85,6 +87,7 @@ pub fn draw(layout: Layout, sample: Cartons, edit rng: Rng) -> List<Pick> {
     invariant every pick in picks { pick.pallet < pallet and layout.holds(pick) }
     invariant every done in 1..pallet {
       layout.is_fair_share(done, sample, picks.count(pick => pick.pallet == done))
+        and layout.is_fair_total(done, sample, picks.count(pick => pick.pallet <= done))
     }
 
     offset = layout.draw_offset(pallet - 1, sample, picks.size, edit rng)
