@@ -18,7 +18,7 @@ fn with_server(scenario: fn()) {
 }
 
 // Returns the reply without its newline, or an empty text if there's none.
-fn ask(request: Str, scanner: Str = "scanner") -> Text {
+fn ask(request: [u8], scanner: Str = "scanner") -> Text {
   udp_connect_to(scanner, scenarios.port)
   write_bytes(scanner, request, 10s).bytes().utf8_lossy().trim_suffix("\n")
 }
@@ -210,6 +210,7 @@ test "a request with bad arguments is refused, and doesn't use up the lot's code
     }
 
     expect ask("PLAN R1 ACMÉ BOTTLE 5") == "ERR PLAN R1 bad_request"
+    expect ask(concat(["PLAN R1 ACM", [0xC9], " BOTTLE 5"])) == "ERR PLAN R1 bad_request"
     expect ask("PLAN R1 ACME CORK 5") == "ERR PLAN R1 unknown_item"
     expect ask("PLAN R1 ACME BOTTLE 10001") == "ERR PLAN R1 lot_too_large"
     expect ask("PLAN R1 ACME BOTTLE 5").starts_with("OK")

@@ -14,8 +14,8 @@ test "the last page holds the last pick, whether or not it's full" {
   expect picks_text(picks, pages + 1) fails :no_such_page
 }
 
-test "whatever follows a heading, the request can be answered" (verb: Verb, rest: Text) {
-  expect parse("{verb.name} r1 {rest}")?.heading == Heading { verb, subject: "R1" }
+test "whatever follows a heading, the request can be answered" (verb: Verb, rest: List<u8>) {
+  expect parse(concat(["{verb.name} r1 ", rest]))?.heading == Heading { verb, subject: "R1" }
 }
 
 test "no datagram makes the parser panic" (datagram: List<u8>) { _ = parse(datagram) }
