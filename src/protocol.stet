@@ -24,7 +24,8 @@ pub data Request { heading: Heading, command: Command? }
 
 // Returns none for a datagram that doesn't begin with a heading.
 pub fn parse(datagram: [u8]) -> Request? {
-  words = (try datagram.utf8()).words().list()
+  text = datagram.utf8_lossy()
+  words = text.words().list()
   [first, second, ..] = words[..] else return none
   verb = try Verb.from_name(first.lower_ascii())
   heading = Heading { verb, subject: try parse_code(second) }
