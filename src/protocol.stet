@@ -82,6 +82,9 @@ spec fn word_for(pick: Pick) -> [u8] {
 }
 
 pub fn plan_text(lot: Lot) -> Text {
+  claim result.starts_with(
+    "inspection={lot.level.name} sample={lot.plan.sample} accept={lot.plan.accept} "
+  )
   claim result.ends_with(" pages={last_page(lot.picks)}")
 
   "inspection={lot.level.name} sample={lot.plan.sample} accept={lot.plan.accept}"
@@ -110,6 +113,10 @@ pub fn picks_text(picks: [Pick], page: Int) -> Text fails Refusal {
 }
 
 pub fn verdict_text(defects: Defects, verdict: Verdict) -> Text {
+  claim result.ends_with(
+    if verdict is :accepted { " verdict=accepted" } else { " verdict=rejected" }
+  )
+
   "defects={defects} verdict={verdict.name}"
 }
 

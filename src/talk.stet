@@ -3,6 +3,7 @@ import error
 import net
 import tasks
 import server/rules
+import server/saved_state
 import server/store
 import ./lots { Lot }
 import ./plans { Verdict }
@@ -47,6 +48,15 @@ fn handle_datagram(socket: net.Socket, datagram: Datagram, tables: Tables) {
 }
 
 fn reply_to(request: Request, tables: Tables) -> Text {
+  // Every well-formed request is run as it was sent, and its answer is passed on unchanged.
+  claim (run called) == (request.command is not none)
+  claim before run(subject, command, used) {
+    subject == request.heading.subject and command == request.command and identical(used, tables)
+  }
+
+  claim every run(_, _, _) returned body { shows_body(result, request, body) }
+  claim result.starts_with("OK ") == (run returned _)
+
   heading = request.heading
   command = request.command else return heading.error(Refusal.bad_request.name)
   body = run(heading.subject, command, tables) catch e {
@@ -87,6 +97,13 @@ fn run(subject: Code, command: Command, tables: Tables) -> Text {
     any State.record(_, code) returned record { code == subject and shows_record(result, record) }
   }
 
+  // A request only fails in its call to the store, or for a page that the lot doesn't have.
+  claim if fails {
+    saved_state.Database.change failed _
+      or store.read_state failed _
+      or protocol.picks_text failed _
+  }
+
   match command {
     :plan(delivery) => {
       seed = Random.bytes(8).load_le64(0)
@@ -106,6 +123,10 @@ fn run(subject: Code, command: Command, tables: Tables) -> Text {
     }
     :supplier => protocol.record_text(database.state().record(subject))
   }
+}
+
+spec fn shows_body(text: Text, request: Request, body: Text) -> Bool {
+  text.ends_with(" {request.heading.subject} {body}\n")
 }
 
 spec fn shows_plan(text: Text, lot: Lot) -> Bool { text == protocol.plan_text(lot) }
