@@ -44,6 +44,14 @@ test "a lot keeps its plan and picks, however its code is spelled and even after
   })
 }
 
+test "a repeat that leaves out the stacking is told the one that was first sent" {
+  with_server(() => {
+    first = ask("PLAN R1 ACME BOTTLE 200 50")
+    expect first.contains(" per_pallet=50 ") and ask("PLAN R1 ACME BOTTLE 200") == first
+    expect ask("PLAN R1 ACME BOTTLE 200 40") == "ERR PLAN R1 different_delivery"
+  })
+}
+
 fn picks_on_page(lot: Str, page: Int) -> List<Text> {
   ask("PICKS {lot} {page}").words().list()[4..].map(word => "{word}")
 }
@@ -301,5 +309,21 @@ test "no picks are shown while their plan is still being saved" {
 
     expect ask("").starts_with("OK PLAN R1")
     expect ask("PICKS R1 1", "other").starts_with("OK PICKS R1")
+  })
+}
+
+// Otherwise a scanner could be told that details stand which a power failure then takes back.
+test "a request isn't refused for differing from one that's still being saved" {
+  (first, second, refusal) = each(
+    ("PLAN R2 ACME CAP 5", "PLAN R2 ACME CAP 6", "ERR PLAN R2 different_delivery"),
+    ("RESULT R1 0", "RESULT R1 5", "ERR RESULT R1 different_result"),
+  )
+  with_server(() => {
+    _ = ask("PLAN R1 ACME BOTTLE 200")
+    udp_connect_to("other", scenarios.port)
+    set_disk_fault(:slow(2s))
+    expect write_bytes("scanner", first, 500ms).bytes().is_empty()
+    expect write_bytes("other", second, 500ms).bytes().is_empty()
+    expect ask("", "other") == refusal
   })
 }
