@@ -22,6 +22,8 @@ Then play a scanner, in bash:
 
 Picks are random, so yours will differ. **Keep the port on a trusted network.** There's no sign-in, and a reply can be much larger than its request.
 
+**After the first start, set `DATA_THERE=1`** in the server's environment. Otherwise a wrong or unmounted `--data` starts it with no lots, and with every supplier on normal inspection.
+
 ## The protocol
 A request is one datagram of words, at most 1,200 bytes, and so is its reply. **Any request is safe to repeat,** so a scanner that hears nothing just sends it again. A reply repeats its request's first two words, so that a late one can be recognized.
 
@@ -62,17 +64,21 @@ These are proved of the calls that finish, assuming that the store library works
 
 **Plans**
 - A new lot gets a plan exactly when its item's table has a row for its size. Its `sample` and `accept` are that row's, at the level in its supplier's saved record, with the sample cut down to the lot's size.
-- With any tables that pass the checks at startup, a stricter level never gives a lot an easier plan.
-- Asking again with the same details gives the first plan and picks. Other details are refused.
+- With any tables that pass the checks at startup, a stricter level never opens fewer of a lot's cartons, or takes more defects per carton to fail it. That doesn't say that it's always as likely to reject the lot (see NOTES.md).
+- Asking again with the same details gives the first plan and picks. Other details are refused, except that a repeat may leave out `per-pallet`.
 
 **Picks**
-- A lot's picks add up exactly to its sample size, each is a carton of the lot, and none is there twice. Each pallet gives its proportional share, rounded up or down.
+- A lot's picks add up exactly to its sample size, each is a carton of the lot, and none is there twice. Each pallet gives its proportional share, rounded up or down, and so do the pallets from the first to any other, taken together. Drawing them never panics.
 - The pages from 1 to the plan's `pages` together spell out each pick exactly once, as `pallet:carton`. Any other page is refused.
 
 **Results**
 - A planned lot's first result is always taken, and its verdict comes from that lot's own `accept`. A repeat gets the same verdict, another count is refused, and neither changes anything.
 - A first result adds one to the right total of the lot's supplier, and moves that supplier's saved standing by the switching rule. No other supplier is affected.
-- A lot is only planned or judged by a request that names it, with that request's details. Every other lot is left alone. An `OK` reply's body is made from that request's own lot, verdict or record.
+- A lot is only planned or judged by a request that names it, with that request's details. Every other lot is left alone.
+
+**Replies**
+- Every well-formed request is run as it was sent. It only gets an error if its call to the store fails or refuses it, or for a page that isn't there.
+- An `OK` reply is made from that request's own lot, verdict or record. It spells out that lot's level, `sample`, `accept` and `pages`, or its verdict.
 
 **Switching**
 - The level moves exactly when the table under Switching says, counting the lots that NOTES.md says count. This is proved for a new supplier, and from any history to the one with one more result.
@@ -82,9 +88,9 @@ These are proved of the calls that finish, assuming that the store library works
 - A new lot has no result, and is marked with its supplier's level.
 - A supplier's totals and standing change only with its lots' results, and as they dictate. The rules look at what a save changes, and don't recount older records.
 
-The proofs begin with a parsed request, and end with the body of its reply. The rest is only tested:
+The proofs begin with a parsed request, and end with the text of its reply. The rest is only tested:
 - Reading the tables' file and the requests, and sending each reply to its scanner.
-- The wording of replies, apart from the picks and a plan's `pages`. That includes printing the right `sample`, `accept`, verdict and totals, giving the right reason for a refusal, and fitting in a datagram.
-- That every carton is equally likely to be picked, and that each lot gets a fresh draw.
+- The rest of a reply's wording. That includes printing the right stacking and totals, giving the right reason for a refusal, and fitting in a datagram.
+- That every carton is equally likely to be picked, that no pattern of bad cartons is missed more often than by chance, and that each lot gets a fresh draw.
 - Scanners that act at once, that nothing is told before it's saved, and that it then outlasts a crash, a power cut or a full disk.
 - That no request makes the server panic, and that it copes with the largest lots.
