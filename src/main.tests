@@ -253,23 +253,40 @@ test "the server doesn't start on tables with a mistake" {
   })
 }
 
+const inspection: List<Text> = ["PLAN R1 ACME BOTTLE 200", "PICKS R1 1", "RESULT R1 2"]
+
+// Each request has its own socket, so that a late or repeated reply isn't taken for another's.
+fn send_inspection() -> List<Text> {
+  inspection.map(request => ask(request, "sender of {request}"))
+}
+
+fn check_replies_stand(replies: [Text]) {
+  power_loss()
+  start([])
+
+  if replies[0].starts_with("OK") { expect ask("PICKS R1 1").starts_with("OK") }
+  if replies[2].starts_with("OK") { expect ask("SUPPLIER ACME").ends_with("rejected=1") }
+  for i, request in inspection {
+    retried = ask(request)
+    expect retried.starts_with("OK")
+    if replies[i].starts_with("OK") { expect retried == replies[i] }
+  }
+
+  expect ask("SUPPLIER ACME").ends_with("normal run=0 accepted=0 rejected=1")
+}
+
 // This runs many times, with a crash, a power loss, a full disk or a failed sync at each write.
 test "whatever fails, what a scanner was told stands, and its retry counts once" {
+  with_server(() => check_replies_stand(simulate(send_inspection)))
+}
+
+test "so it does when the network repeats a request, and the second reply comes late" {
   with_server(() => {
-    requests = ["PLAN R1 ACME BOTTLE 200", "PICKS R1 1", "RESULT R1 2"]
-    replies = simulate(() => requests.map(request => ask(request)))
-    power_loss()
-    start([])
-
-    if replies[0].starts_with("OK") { expect ask("PICKS R1 1").starts_with("OK") }
-    if replies[2].starts_with("OK") { expect ask("SUPPLIER ACME").ends_with("rejected=1") }
-    for i, request in requests {
-      retried = ask(request)
-      expect retried.starts_with("OK")
-      if replies[i].starts_with("OK") { expect retried == replies[i] }
-    }
-
-    expect ask("SUPPLIER ACME").ends_with("normal run=0 accepted=0 rejected=1")
+    replies = simulate(
+      replay: "repeated(datagram, 1), error(Disk.close, 1, failed(other))",
+      send_inspection,
+    )
+    check_replies_stand(replies)
   })
 }
 
