@@ -110,6 +110,8 @@ fn draw_from_pallet(pallet: Int, cartons: Int, share: Int, edit rng: Rng) -> Lis
   var picks = List<Pick>(), passed = 0
   while picks.size < share {
     invariant picks.size <= share and share - picks.size <= cartons - passed
+
+    // Every pick so far is a carton that has been passed, so the next can't repeat one.
     invariant are_in_order(picks)
     invariant every pick in picks { pick.pallet == pallet and 1 <= pick.carton <= passed }
 
