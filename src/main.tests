@@ -344,3 +344,41 @@ test "a request isn't refused for differing from one that's still being saved" {
     expect ask("", "other") == refusal
   })
 }
+
+// A data folder in the first saved layout (saved/0001), less its padding. The server of that time
+// wrote it, so don't make it again with a later one. These lots are waiting in it:
+// - ACME's A1 and A2, planned on normal. ACME was then tightened, and is back on normal.
+// - BEST's B1, planned on normal, and B2 and B3, planned on tightened. BEST is still tightened.
+// - CORE's LAX, whose plan is 20/20. B2's is 30/21, from the same row.
+const old_data = embed "../test/old-data/"
+
+fn with_old_data(scenario: fn()) {
+  scenarios.run(
+    main,
+    autostart: false,
+    settings: ["DATA_THERE=1", "--listen", "127.0.0.1:8090", "--tables", "tables.json"],
+    files: [("tables.json", example.file)],
+    () => {
+      for (name, bytes) in old_data { write_file("data/{name}", bytes) }
+      start([])
+      scenario()
+    },
+  )
+}
+
+test "old data opens, and each lot in it is judged by its first plan" {
+  with_old_data(() => {
+    expect ask("PLAN LAX CORE BOTTLE 200").contains("normal sample=20 accept=20")
+    expect ask("PICKS LAX 1").starts_with("OK PICKS LAX page=1/1 1:1 1:10 1:32 1:33 2:23 ")
+    expect ask("RESULT LAX 20").ends_with("verdict=accepted")
+    expect ask("RESULT B2 22").ends_with("verdict=rejected")
+  })
+}
+
+test "lots that are waiting in old data count, unless they were planned at an easier level" {
+  with_old_data(() => {
+    for lot in ["A1", "B1", "B3"] { expect ask("RESULT {lot} 0").starts_with("OK") }
+    expect ask("SUPPLIER ACME").ends_with("normal run=1 accepted=6 rejected=2")
+    expect ask("SUPPLIER BEST").ends_with("tightened run=1 accepted=2 rejected=2")
+  })
+}
