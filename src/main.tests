@@ -177,6 +177,82 @@ test "lots that were planned before inspection tightened don't end it" {
   })
 }
 
+// The codes from `prefix`1 up, as in O1, O2 and O3.
+fn numbered(prefix: Str, count: Size) -> List<Text> {
+  List.filled_by(count, i => "{prefix}{i + 1}")
+}
+
+// At every level, such a lot passes with no defects, and fails with one.
+fn plan_small(lots: [Text]) {
+  for lot in lots { expect ask("PLAN {lot} ACME BOTTLE 100").starts_with("OK") }
+}
+
+fn report(lots: [Text], defects: Int) {
+  for lot in lots { expect ask("RESULT {lot} {defects}").starts_with("OK") }
+}
+
+fn inspect_small(lots: [Text], defects: Int) {
+  for lot in lots {
+    plan_small([lot])
+    report([lot], defects)
+  }
+}
+
+fn tighten_and_recover() {
+  inspect_small(numbered("BAD", 2), defects: 1)
+  inspect_small(numbered("BETTER", 5), defects: 0)
+}
+
+test "lots from before a spell don't earn reduced inspection, even if they're asked for again" {
+  with_server(() => {
+    plan_small(numbered("O", 10))
+    tighten_and_recover()
+    power_loss()
+    start([])
+    plan_small(["O1"])
+    report(numbered("O", 10), defects: 0)
+    expect ask("SUPPLIER ACME").ends_with("normal run=0 accepted=15 rejected=2")
+
+    inspect_small(numbered("GOOD", 10), defects: 0)
+    expect ask("SUPPLIER ACME").ends_with("reduced run=0 accepted=25 rejected=2")
+  })
+}
+
+test "lots from before a spell count if they're rejected, but don't keep two rejections apart" {
+  with_server(() => {
+    plan_small(numbered("O", 10))
+    tighten_and_recover()
+    report(["O1"], defects: 1)
+    report(numbered("O", 9)[1..], defects: 0)
+    report(["O10"], defects: 1)
+    expect ask("SUPPLIER ACME").ends_with("tightened run=0 accepted=13 rejected=4")
+  })
+}
+
+test "each move onto tightened inspection begins a spell, and a rejection during one doesn't" {
+  with_server(() => {
+    inspect_small(numbered("BAD", 2), defects: 1)
+    plan_small(["W1", "W2"])
+    inspect_small(["WORSE"], defects: 1)
+    inspect_small(numbered("BETTER", 5), defects: 0)
+    report(["W1"], defects: 0)
+    expect ask("SUPPLIER ACME").ends_with("normal run=1 accepted=6 rejected=3")
+
+    inspect_small(numbered("AGAIN", 2), defects: 1)
+    report(["W2"], defects: 0)
+    expect ask("SUPPLIER ACME").ends_with("tightened run=0 accepted=7 rejected=5")
+  })
+}
+
+test "lots that wait through a single rejection still count" {
+  with_server(() => {
+    plan_small(numbered("O", 10))
+    inspect_small(["BAD"], defects: 1)
+    report(numbered("O", 10), defects: 0)
+    expect ask("SUPPLIER ACME").ends_with("reduced run=0 accepted=10 rejected=1")
+  })
+}
+
 test "a result that several scanners send at once counts once" {
   with_server(() => {
     _ = ask("PLAN R1 ACME BOTTLE 200")
@@ -380,5 +456,18 @@ test "lots that are waiting in old data count, unless they were planned at an ea
     for lot in ["A1", "B1", "B3"] { expect ask("RESULT {lot} 0").starts_with("OK") }
     expect ask("SUPPLIER ACME").ends_with("normal run=1 accepted=6 rejected=2")
     expect ask("SUPPLIER BEST").ends_with("tightened run=1 accepted=2 rejected=2")
+  })
+}
+
+test "they stop counting when their supplier's next spell begins" {
+  with_old_data(() => {
+    tighten_and_recover()
+    report(["A1", "A2"], defects: 0)
+    expect ask("SUPPLIER ACME").ends_with("normal run=0 accepted=12 rejected=4")
+
+    // BEST's spell began before the upgrade, so this rejection doesn't begin one.
+    report(["B1"], defects: 1)
+    report(["B3"], defects: 0)
+    expect ask("SUPPLIER BEST").ends_with("tightened run=1 accepted=1 rejected=3")
   })
 }
