@@ -1,6 +1,8 @@
-// These tests break the rules in `State.rules` on purpose, which no request does.
 import ./example
 import ./plans { Level }
+import ./switching_model { Model, RunLength }
+
+// ## Breaking the rules in `State.rules` on purpose, which no request does
 
 fn bottles(level: Level = :normal, seed: u64 = 1) -> Lot {
   Lot(Delivery { supplier: "ACME", item: "BOTTLE", cartons: 200 }, level, example.load(), seed)
@@ -76,4 +78,70 @@ test "a level can't move without a result, or stay when a result should move it"
     _ = state.report("OPEN", 9)
     state.set_level("ACME", :normal)
   })
+}
+
+// ## Lots that wait for their results
+
+data WaitingLot { code: Code, level: Level, predates_spell: Bool = false }
+
+// Takes one supplier's lots through the real state, and through the model beside it.
+data Dock {
+  tables: Tables,
+  state: State = State {},
+  model: Model = Model {},
+  waiting: List<WaitingLot> = [],
+  lots_planned: Int = 0,
+}
+
+fn Dock.ask_for_plan(edit self, code: Code) {
+  _ = @state.plan_lot(code, Delivery { supplier: "ACME", item: "CAP", cartons: 1 }, @tables, 1)
+}
+
+fn Dock.plan(edit self) {
+  @lots_planned += 1
+  code: Code = "R{@lots_planned}"
+  @ask_for_plan(code)
+  @waiting.push(WaitingLot { code, level: @model.level })
+}
+
+fn Dock.report(edit self, at: Int, verdict: Verdict) {
+  lot = @waiting.remove(at)
+  _ = @state.report(lot.code, if verdict is :accepted { 0 } else { 1 })
+  if lot.predates_spell and verdict is :accepted { return }
+
+  was_tightened = @model.level is :tightened
+  @model.add(Outcome { level: lot.level, verdict })
+  if @model.level is :tightened and not was_tightened {
+    for edit other in @waiting { other.predates_spell = true }
+  }
+}
+
+type Step = plan | ask_again | inspect(Verdict) | report_oldest(Verdict) | report_newest(Verdict)
+
+fn Dock.take_step(edit self, step: Step) {
+  match step {
+    :plan => @plan()
+    :inspect(verdict) => {
+      @plan()
+      @report(@waiting.size - 1, verdict)
+    }
+    _ if @waiting.is_empty() => {}
+    :ask_again => @ask_for_plan(@waiting[0].code)
+    :report_oldest(verdict) => @report(0, verdict)
+    :report_newest(verdict) => @report(@waiting.size - 1, verdict)
+  }
+}
+
+test "however long lots wait, only those planned since the latest spell began count for a supplier" (
+  steps: List<(Step, RunLength)>,
+) {
+  var dock = Dock { tables: example.load() }
+  for (step, times) in steps {
+    for _ in 0..times {
+      dock.take_step(step)
+      record = dock.state.record("ACME")
+      expect (record.standing.level, record.standing.run) == (dock.model.level, dock.model.run())
+      expect record.accepted + record.rejected == dock.lots_planned - dock.waiting.size
+    }
+  }
 }

@@ -1,3 +1,5 @@
+import ./switching_model { Model, RunLength }
+
 // Each character is a lot, planned at the level then in force: '.' is accepted and 'X' rejected.
 fn standing_after(lots: Str) -> Standing {
   var standing = Standing {}
@@ -31,32 +33,6 @@ test "a lot from an easier level counts against a supplier, but not for it" {
   expect tightened.after(Outcome { level: :normal, verdict: :accepted }) == tightened
   expect tightened.after(Outcome { level: :normal, verdict: :rejected }).run == 0
 }
-
-// A plain version of the rules, which looks back through every verdict that counted.
-data Model { level: Level = :normal, verdicts: List<Verdict> = [], level_began: Int = 0 }
-
-fn Model.add(edit self, outcome: Outcome) {
-  was_easier = (outcome.level, @level) is (:reduced, :normal | :tightened) | (:normal, :tightened)
-  if was_easier and outcome.verdict is :accepted { return }
-  @verdicts.push(outcome.verdict)
-
-  level: Level = match @level {
-    _ if @verdicts.last_items(5).count(verdict => verdict is :rejected) >= 2 => :tightened
-    :reduced if outcome.verdict is :rejected => :normal
-    :tightened if @has_run_of(5) => :normal
-    :normal if @has_run_of(10) => :reduced
-    else => @level
-  }
-
-  if level != @level { @level_began = @verdicts.size }
-  @level = level
-}
-
-fn Model.has_run_of(self, lots: Size) -> Bool {
-  @verdicts[@level_began..].last_items(lots).count(verdict => verdict is :accepted) == lots
-}
-
-type RunLength = Int where 1 <= it <= 12
 
 test "the standing agrees with a look back at the whole history" (
   runs: List<(Outcome, RunLength)>,

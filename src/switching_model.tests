@@ -1,0 +1,34 @@
+// What the tests of `suppliers` and of `state` compare the switching rules with.
+import ./plans { Level, Verdict }
+import ./suppliers { Outcome }
+
+pub type RunLength = Int where 1 <= it <= 12
+
+// A plain version of the rules, which looks back through every verdict that counted.
+pub data Model { level: Level = :normal, verdicts: List<Verdict> = [], level_began: Int = 0 }
+
+pub fn Model.add(edit self, outcome: Outcome) {
+  was_easier = (outcome.level, @level) is (:reduced, :normal | :tightened) | (:normal, :tightened)
+  if was_easier and outcome.verdict is :accepted { return }
+  @verdicts.push(outcome.verdict)
+
+  level: Level = match @level {
+    _ if @verdicts.last_items(5).count(verdict => verdict is :rejected) >= 2 => :tightened
+    :reduced if outcome.verdict is :rejected => :normal
+    :tightened if @has_run_of(5) => :normal
+    :normal if @has_run_of(10) => :reduced
+    else => @level
+  }
+
+  if level != @level { @level_began = @verdicts.size }
+  @level = level
+}
+
+fn Model.has_run_of(self, lots: Size) -> Bool {
+  @verdicts[@level_began..].last_items(lots).count(verdict => verdict is :accepted) == lots
+}
+
+pub fn Model.run(self) -> Int {
+  at_this_level = @verdicts[@level_began..]
+  at_this_level.reversed().find(:rejected) else at_this_level.size
+}
