@@ -7,7 +7,6 @@
 - **Should `accept` shrink when a lot is smaller than its sample?** It doesn't here. So with normal at 20 cartons and 1 defect, and tightened at 50 and 2, a lot of 20 would pass more easily when tightened. The server refuses to start on such tables, rather than invent an `accept` that the department didn't approve. The cure is a row of their own for the small lots.
 - **Should a stricter level always be as likely to reject a lot?** The check on the tables only compares samples, and defects per carton. So it allows normal at 20/1 and tightened at 50/2 for a lot of 30, though with 2 bad cartons that lot is rejected 44% of the time on normal, and never on tightened. Forbidding a larger `accept` at a stricter level would settle it, but would also refuse tables.json, which has reduced at 80/4 and normal at 200/5.
 - **May `accept` be as large as the sample?** It may here, since a carton can hold many defects. So a mistyped plan of 13/50 loads, and passes a lot with a defect in every carton opened. If defects are counted by the carton, such tables should be refused.
-- **Should an old or a tiny lot count toward a run?** Both do here. Ten lots that were planned on normal before a spell of tightened inspection, and are reported after it, earn reduced inspection at once, even if each is one carton. The alternative is to count only lots that were planned since the level last changed, or that have some least size.
 - **Who may report a result?** The spec has no sign-in, so anyone who can reach the port may. They can also fill the disk with lots, or forge a sender and have a page of picks, some 70 times the request's size, sent there. The alternative is a key for each scanner.
 - **Can a mistake be corrected?** Not here. A mistyped lot size or defect count stands, since a way to replace either would also be a way to ask again.
 
@@ -21,10 +20,14 @@
 7. A plan or a verdict that a scanner was told is never forgotten, even if the power fails.
 8. A new lot's plan comes from its item's table, in the row for its size, at its supplier's level. A stricter level never opens fewer cartons, or takes more defects per carton to fail it.
 9. A supplier's totals count its lots' verdicts. Each first result moves its standing by the switching rule, and nothing else does.
+10. Once a supplier is tightened, only lots planned since then can ease its inspection. This doesn't cover a spell that began before spells were saved.
+11. Data that an earlier server saved still opens, and each lot in it is judged by its first plan, even one that the tables could no longer give.
 
 ## Other rules
 - Runs follow the order in which results arrive, and not the order of deliveries.
-- An accepted lot whose plan came from an easier level than the supplier is now on adds to its totals, but not to its run, and isn't one of the five within which two rejections tighten inspection. A rejected lot always counts.
+- A spell of tightened inspection begins when a supplier moves onto it. A rejection while it's tightened doesn't begin another.
+- An accepted lot adds only to the totals if it was first planned before its supplier's latest spell began, or at an easier level than the supplier is now on. It isn't in any run, or among the five within which two rejections tighten inspection. A rejected lot always counts.
+- A lot that was planned before spells were saved isn't taken to be older than any spell, until its supplier's next one begins.
 - The rejection that ends reduced inspection counts as the first of the two that tighten it.
 - The five lots that end tightened inspection don't count toward the ten for reduced.
 - Suppliers aren't listed anywhere, so a misspelled name is a new supplier on normal inspection.

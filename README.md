@@ -59,6 +59,8 @@ A new supplier starts on normal inspection.
 | normal | reduced | 10 accepted in a row |
 | reduced | normal | 1 rejected |
 
+A rejected lot always counts. An accepted one adds only to the totals if it was planned before its supplier last moved onto tightened inspection, or at an easier level than the supplier is now on.
+
 ## What's proved, and what's tested
 These are proved of the calls that finish, assuming that the store library works as it says.
 

@@ -4,6 +4,7 @@ import server/store
 import ./picks { Layout, Pick }
 import ./plans { Level, Plan }
 import ./refusal { Refusal }
+import ./suppliers { Spell, Standing }
 import ./tables { Tables }
 import ./units { Cartons, Code, Defects }
 
@@ -20,6 +21,7 @@ pub type Lot {
   pub readonly plan: Plan,
   pub readonly picks: List<Pick>,
   pub readonly defects: Defects? = none,  // none until the result is reported
+  pub readonly spell: Spell = 0,          // its supplier's latest when it was planned
 }
 
 pub Lot is store.Row
@@ -46,17 +48,29 @@ pub spec fn Lot.is_same_delivery(self, delivery: Delivery) -> Bool {
   delivery == first or delivery == Delivery { ..first, per_pallet: @layout.per_pallet }
 }
 
-pub fn Lot.new(delivery: Delivery, level: Level, tables: Tables, seed: u64) -> Lot fails Refusal {
+pub fn Lot.new(delivery: Delivery, standing: Standing, tables: Tables, seed: u64) -> Lot
+    fails Refusal {
   claim succeeds == tables.covers(delivery.item, delivery.cartons)
   claim if succeeds {
-    result.level == level and result.is_planned_for(delivery, tables)
+    result.level == standing.level
+      and result.spell == standing.spell
+      and result.is_planned_for(delivery, tables)
   }
 
   Delivery { supplier, item, cartons, per_pallet } = delivery
+  Standing { level, spell, .. } = standing
   plan = tables.plan(item, cartons, level)
   layout = Layout { cartons, per_pallet: per_pallet else tables.item(item).cartons_per_pallet }
   var rng = random.new(seed)
-  Lot { supplier, item, layout, level, plan, picks: picks.draw(layout, plan.sample, edit rng) }
+  Lot {
+    supplier,
+    item,
+    layout,
+    level,
+    spell,
+    plan,
+    picks: picks.draw(layout, plan.sample, edit rng),
+  }
 }
 
 pub fn Lot.matches(self, delivery: Delivery) -> Bool {

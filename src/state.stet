@@ -24,8 +24,10 @@ pub State is saved_state.Stored {
     keeps_lots = tx.keeps_rule("a lot keeps its first plan, picks and result", lots_are_kept)
     proved require keeps_lots
 
-    keeps_levels =
-      tx.keeps_rule("a lot starts open, at its supplier's level", new_lots_are_fair(before, after))
+    keeps_levels = tx.keeps_rule(
+      "a lot starts open, at its supplier's level and spell",
+      new_lots_are_fair(before, after),
+    )
     proved require keeps_levels
 
     keeps_totals =
@@ -56,6 +58,7 @@ fn is_kept(before: Lot?, after: Lot?) -> Bool {
     and later.item == earlier.item
     and later.layout == earlier.layout
     and later.level == earlier.level
+    and later.spell == earlier.spell
     and later.plan == earlier.plan
     and later.picks == earlier.picks
 }
@@ -63,7 +66,8 @@ fn is_kept(before: Lot?, after: Lot?) -> Bool {
 fn new_lots_are_fair(before: State, after: State) -> Bool {
   after.lots.all_changes(before.lots, (_, earlier, later) => {
     (none, some(lot)) = (earlier, later) else return true
-    lot.defects is none and lot.level == before.record(lot.supplier).standing.level
+    standing = before.record(lot.supplier).standing
+    lot.defects is none and lot.level == standing.level and lot.spell == standing.spell
   })
 }
 
@@ -91,8 +95,8 @@ fn standings_follow_results(before: State, after: State) -> Bool {
   results_move_standings = after.lots.all_changes(before.lots, (_, _, later) => {
     lot = later else return true
     verdict = verdict_of(lot) else return true
-    after.record(lot.supplier).standing
-      == before.record(lot.supplier).standing.after(Outcome { level: lot.level, verdict })
+    outcome = Outcome { level: lot.level, spell: lot.spell, verdict }
+    after.record(lot.supplier).standing == before.record(lot.supplier).standing.after(outcome)
   })
 
   results_move_standings and after.suppliers.all_changes(before.suppliers, (supplier, _, _) => {
@@ -122,7 +126,7 @@ pub fn State.record(self, supplier: Code) -> Record {
 
 // A supplier has a blank record, on normal inspection, until its first result.
 spec fn State.saved_record(self, supplier: Code) -> Record {
-  standing = Standing { level: :normal, run: 0, follows_rejection: false }
+  standing = Standing { level: :normal, run: 0, follows_rejection: false, spell: 0 }
   @suppliers.row(supplier) else Record { standing, accepted: 0, rejected: 0 }
 }
 
@@ -145,7 +149,9 @@ pub fn State.plan_lot(edit self, code: Code, delivery: Delivery, tables: Tables,
   spec is_new = (old @lots).row(code) is none
   claim if is_new { succeeds == tables.covers(delivery.item, delivery.cartons) }
   claim if is_new and succeeds {
-    result.level == (old self).saved_record(delivery.supplier).standing.level
+    standing = (old self).saved_record(delivery.supplier).standing
+    result.level == standing.level
+      and result.spell == standing.spell
       and result.is_planned_for(delivery, tables)
   }
 
@@ -158,7 +164,7 @@ pub fn State.plan_lot(edit self, code: Code, delivery: Delivery, tables: Tables,
     return known
   }
 
-  lot = Lot(delivery, @record(delivery.supplier).standing.level, tables, seed)
+  lot = Lot(delivery, @record(delivery.supplier).standing, tables, seed)
   @lots.insert(code, lot)
   lot
 }
@@ -178,7 +184,7 @@ pub fn State.report(edit self, code: Code, defects: Defects) -> Verdict fails Re
   // Only a lot's first result is counted, and only for that lot's supplier.
   claim if succeeds and planned is some(first) and first.defects is none {
     earlier = (old self).saved_record(first.supplier)
-    outcome = Outcome { level: first.level, verdict: result }
+    outcome = Outcome { level: first.level, spell: first.spell, verdict: result }
     @saved_record(first.supplier).follows(earlier, outcome)
       and @suppliers.differs_only_at(old @suppliers, first.supplier)
   } else {
@@ -193,6 +199,7 @@ pub fn State.report(edit self, code: Code, defects: Defects) -> Verdict fails Re
   }
 
   @lots.put(code, lot.with_result(defects))
-  @suppliers.put(lot.supplier, @record(lot.supplier).after(Outcome { level: lot.level, verdict }))
+  record = @record(lot.supplier).after(Outcome { level: lot.level, spell: lot.spell, verdict })
+  @suppliers.put(lot.supplier, record)
   verdict
 }

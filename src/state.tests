@@ -4,8 +4,9 @@ import ./switching_model { Model, RunLength }
 
 // ## Breaking the rules in `State.rules` on purpose, which no request does
 
-fn bottles(level: Level = :normal, seed: u64 = 1) -> Lot {
-  Lot(Delivery { supplier: "ACME", item: "BOTTLE", cartons: 200 }, level, example.load(), seed)
+fn bottles(level: Level = :normal, seed: u64 = 1, spell: Size = 0) -> Lot {
+  delivery = Delivery { supplier: "ACME", item: "BOTTLE", cartons: 200 }
+  Lot(delivery, Standing { level, spell }, example.load(), seed)
 }
 
 // Returns the rule that an edit breaks, of a state that has the lots OPEN and JUDGED.
@@ -21,7 +22,7 @@ fn rule_broken_by(make_edit: fn(edit State) fails Refusal) -> Text? {
 }
 
 const lot_rule = "a lot keeps its first plan, picks and result"
-const level_rule = "a lot starts open, at its supplier's level"
+const level_rule = "a lot starts open, at its supplier's level and spell"
 const totals_rule = "a supplier's totals count its verdicts"
 const standing_rule = "a standing follows the results"
 
@@ -44,11 +45,17 @@ test "a new lot can't choose its own level, or arrive with a result" {
   expect level_rule == rule_broken_by(state => state.lots.put("NEW", lot))
 }
 
+test "a lot can't be made to look newer than it is" {
+  newer = bottles(spell: 1)
+  expect level_rule == rule_broken_by(state => state.lots.put("NEW", newer))
+  expect lot_rule == rule_broken_by(state => state.lots.put("OPEN", newer))
+}
+
 // Rejects the lot OPEN, which is ACME's, but counts it as it's told to.
 fn State.reject_and_count(edit self, supplier: Code, verdicts: [Verdict]) {
   @lots.put("OPEN", bottles().with_result(9))
   for verdict in verdicts {
-    @suppliers.put(supplier, @record(supplier).after(Outcome { level: :normal, verdict }))
+    @suppliers.put(supplier, @record(supplier).after(Outcome { level: :normal, spell: 0, verdict }))
   }
 }
 
@@ -110,7 +117,7 @@ fn Dock.report(edit self, at: Int, verdict: Verdict) {
   if lot.predates_spell and verdict is :accepted { return }
 
   was_tightened = @model.level is :tightened
-  @model.add(Outcome { level: lot.level, verdict })
+  @model.add(lot.level, verdict)
   if @model.level is :tightened and not was_tightened {
     for edit other in @waiting { other.predates_spell = true }
   }

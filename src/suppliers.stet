@@ -5,16 +5,21 @@ const rejection_window = 5  // Two rejections within this many lots tighten insp
 const run_to_normal = 5
 const run_to_reduced = 10
 
+// A supplier's spells of tightened inspection are numbered from 1, and 0 is the time before them.
+// Data that was saved without spells reads as 0 too, so its lots count until the next one begins.
+pub type Spell = Size
+
 pub data Standing {
   level: Level = :normal,
   run: Size = 0,                    // lots accepted since the last rejection or change of level
   follows_rejection: Bool = false,  // whether it was a rejection that began the run
+  spell: Spell = 0,                 // the latest to begin, whether or not it has ended
 }
 
 pub data Record { standing: Standing = Standing {}, accepted: Size = 0, rejected: Size = 0 }
 
-// A lot's verdict, and the level that its plan came from.
-pub data Outcome { level: Level, verdict: Verdict }
+// A lot's verdict, and its supplier's level and latest spell when it was planned.
+pub data Outcome { level: Level, spell: Spell, verdict: Verdict }
 
 // The verdict's own total has risen by one, and the standing has moved by the switching rule.
 pub spec fn Record.follows(self, earlier: Record, outcome: Outcome) -> Bool {
@@ -43,6 +48,7 @@ pub fn Standing.after(self, outcome: Outcome) -> Standing {
 
     // The lot was planned before inspection got stricter, so passing says too little to count.
     :accepted if outcome.level.strictness < @level.strictness => self
+    :accepted if outcome.spell < @spell => self
     :accepted => @after_acceptance()
   }
 }
@@ -50,14 +56,15 @@ pub fn Standing.after(self, outcome: Outcome) -> Standing {
 fn Standing.after_rejection(self) -> Standing {
   is_second = @follows_rejection and @run + 2 <= rejection_window
   level: Level = if is_second or @level is :tightened { :tightened } else { :normal }
-  Standing { level, follows_rejection: true }
+  begins_spell = level is :tightened and @level is not :tightened
+  Standing { level, follows_rejection: true, spell: if begins_spell { @spell + 1 } else { @spell } }
 }
 
 fn Standing.after_acceptance(self) -> Standing {
   run = @run + 1
   match @level {
-    :tightened if run >= run_to_normal => Standing { level: :normal }
-    :normal if run >= run_to_reduced => Standing { level: :reduced }
+    :tightened if run >= run_to_normal => Standing { level: :normal, spell: @spell }
+    :normal if run >= run_to_reduced => Standing { level: :reduced, spell: @spell }
     else => Standing { ..self, run }
   }
 }
@@ -83,6 +90,7 @@ pub proof fn new_standing_has_no_history() { claim Standing {}.sums_up([]) }
 
 pub proof fn switching_follows_history(standing: Standing, earlier: [Verdict], outcome: Outcome) {
   require standing.sums_up(earlier)
+  require standing.spell < (1 << 56)  // or the next spell's number would overflow
 
   spec next = standing.after(outcome)
   spec verdicts = earlier + [outcome.verdict]
@@ -103,11 +111,17 @@ pub proof fn switching_follows_history(standing: Standing, earlier: [Verdict], o
 // ## Proof that the level is exactly the one that README.md's table gives
 
 // Every verdict that counted, oldest first, and how many of them came before the present level.
-pub spec data History { level: Level, verdicts: List<Verdict>, level_began: Int }
+pub spec data History {
+  level: Level,
+  verdicts: List<Verdict>,
+  level_began: Int,
+  times_tightened: Int,
+}
 
 spec fn History.after(self, outcome: Outcome) -> History {
   was_easier = (outcome.level, @level) is (:reduced, :normal | :tightened) | (:normal, :tightened)
-  if was_easier and outcome.verdict is :accepted { return self }
+  predates_spell = outcome.spell < @times_tightened
+  if (was_easier or predates_spell) and outcome.verdict is :accepted { return self }
 
   verdicts = @verdicts + [outcome.verdict]
   at_this_level = verdicts.size - @level_began
@@ -123,6 +137,7 @@ spec fn History.after(self, outcome: Outcome) -> History {
     level,
     verdicts,
     level_began: if level == @level { @level_began } else { verdicts.size },
+    times_tightened: @times_tightened + if level != @level and level is :tightened { 1 } else { 0 },
   }
 }
 
@@ -134,6 +149,7 @@ spec fn History.has_rejection_in_last(self, lots: Int) -> Bool {
 pub spec fn Standing.agrees_with(self, history: History) -> Bool {
   run_began = history.verdicts.size - @run
   @level == history.level
+    and @spell == history.times_tightened
     and 0 <= history.level_began <= run_began
     and ends_in_good_run(history.verdicts, @run)
     and if @follows_rejection {
@@ -144,7 +160,12 @@ pub spec fn Standing.agrees_with(self, history: History) -> Bool {
 }
 
 pub proof fn new_standing_agrees_with_table() {
-  claim Standing {}.agrees_with(History { level: :normal, verdicts: [], level_began: 0 })
+  claim Standing {}.agrees_with(History {
+    level: :normal,
+    verdicts: [],
+    level_began: 0,
+    times_tightened: 0,
+  })
 }
 
 pub proof fn switching_agrees_with_table(standing: Standing, history: History, outcome: Outcome) {

@@ -5,7 +5,7 @@ fn standing_after(lots: Str) -> Standing {
   var standing = Standing {}
   for mark in lots.bytes {
     verdict: Verdict = if mark == 'X' { :rejected } else { :accepted }
-    standing = standing.after(Outcome { level: standing.level, verdict })
+    standing = standing.after(Outcome { level: standing.level, spell: standing.spell, verdict })
   }
 
   standing
@@ -30,18 +30,18 @@ test "ten in a row at normal earn reduced inspection, and one rejection ends it"
 
 test "a lot from an easier level counts against a supplier, but not for it" {
   tightened = standing_after("XX....")
-  expect tightened.after(Outcome { level: :normal, verdict: :accepted }) == tightened
-  expect tightened.after(Outcome { level: :normal, verdict: :rejected }).run == 0
+  expect tightened.after(Outcome { level: :normal, spell: 1, verdict: :accepted }) == tightened
+  expect tightened.after(Outcome { level: :normal, spell: 1, verdict: :rejected }).run == 0
 }
 
 test "the standing agrees with a look back at the whole history" (
-  runs: List<(Outcome, RunLength)>,
+  runs: List<(Level, Verdict, RunLength)>,
 ) {
   var standing = Standing {}, model = Model {}
-  for (outcome, length) in runs {
+  for (level, verdict, length) in runs {
     for _ in 0..length {
-      standing = standing.after(outcome)
-      model.add(outcome)
+      standing = standing.after(Outcome { level, spell: standing.spell, verdict })
+      model.add(level, verdict)
       expect standing.level == model.level
     }
   }

@@ -1,20 +1,19 @@
 // What the tests of `suppliers` and of `state` compare the switching rules with.
 import ./plans { Level, Verdict }
-import ./suppliers { Outcome }
 
 pub type RunLength = Int where 1 <= it <= 12
 
 // A plain version of the rules, which looks back through every verdict that counted.
 pub data Model { level: Level = :normal, verdicts: List<Verdict> = [], level_began: Int = 0 }
 
-pub fn Model.add(edit self, outcome: Outcome) {
-  was_easier = (outcome.level, @level) is (:reduced, :normal | :tightened) | (:normal, :tightened)
-  if was_easier and outcome.verdict is :accepted { return }
-  @verdicts.push(outcome.verdict)
+pub fn Model.add(edit self, planned_at: Level, verdict: Verdict) {
+  was_easier = (planned_at, @level) is (:reduced, :normal | :tightened) | (:normal, :tightened)
+  if was_easier and verdict is :accepted { return }
+  @verdicts.push(verdict)
 
   level: Level = match @level {
-    _ if @verdicts.last_items(5).count(verdict => verdict is :rejected) >= 2 => :tightened
-    :reduced if outcome.verdict is :rejected => :normal
+    _ if @verdicts.last_items(5).count(each => each is :rejected) >= 2 => :tightened
+    :reduced if verdict is :rejected => :normal
     :tightened if @has_run_of(5) => :normal
     :normal if @has_run_of(10) => :reduced
     else => @level
