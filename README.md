@@ -84,10 +84,11 @@ These are proved of the calls that finish, assuming that the store library works
 
 **Switching**
 - The level moves exactly when the table under Switching says, counting the lots that NOTES.md says count. This is proved for a new supplier, and from any history to the one with one more result.
+- Once a supplier moves onto tightened inspection, no lot that it had before then can ease anyone's inspection or lengthen a run, whatever is saved in between. A spell that began before spells were saved isn't covered.
 
 **Every save** is proved to keep these rules, and is also checked against them as the server runs:
-- A saved lot's plan and picks never change, nor does its result once it has one.
-- A new lot has no result, and is marked with its supplier's level.
+- A saved lot's plan, picks and spell never change, nor does its result once it has one.
+- A new lot has no result, and is marked with its supplier's level and latest spell of tightened inspection.
 - A supplier's totals and standing change only with its lots' results, and as they dictate. The rules look at what a save changes, and don't recount older records.
 
 The proofs begin with a parsed request, and end with the text of its reply. The rest is only tested:

@@ -273,6 +273,25 @@ test "two of a supplier's lots that are rejected at the same moment both count" 
   })
 }
 
+test "a lot that's planned just as a spell begins counts exactly if its plan is tightened" {
+  with_server(() => {
+    plan_small(["BAD1", "BAD2"])
+    report(["BAD1"], defects: 1)
+    requests = ["RESULT BAD2 1", "PLAN R1 ACME BOTTLE 100"]
+    first = each(0, 1)
+    replies = simulate(only: [], () => {
+      tasks.map([first, 1 - first], i => ask(requests[i], "scanner-{i}"))
+    })
+
+    expect replies.all(reply => reply.starts_with("OK"))
+
+    inspect_small(numbered("BETTER", 5), defects: 0)
+    report(["R1"], defects: 0)
+    run = replies.count(reply => reply.contains("inspection=tightened"))
+    expect ask("SUPPLIER ACME").ends_with("normal run={run} accepted=6 rejected=2")
+  })
+}
+
 test "when scanners disagree about a lot at the same moment, only one is heard" {
   with_server(() => {
     simulate(only: [], () => {

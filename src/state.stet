@@ -38,13 +38,15 @@ pub State is saved_state.Stored {
       tx.keeps_rule("a standing follows the results", standings_follow_results(before, after))
     proved require keeps_standings
 
-    // This one is only proved, since checking it would count the picks on each pallet.
+    // These are only proved, since a check would count each pallet's picks, or read every lot.
     if not tx.skips_proof {
       proved require every code: Code {
         if before.lots.row(code) is none and after.lots.row(code) is some(lot) {
           lot.has_whole_sample()
         }
       }
+
+      proved require every code: Code { ages_with_its_supplier(code, before, after) }
     }
   }
 }
@@ -130,6 +132,21 @@ spec fn State.saved_record(self, supplier: Code) -> Record {
   @suppliers.row(supplier) else Record { standing, accepted: 0, rejected: 0 }
 }
 
+// How many spells have begun since the lot was planned. A code with no lot yet has missed none.
+spec fn State.spells_since_plan(self, code: Code) -> Int {
+  lot = @lots.row(code) else return 0
+  @saved_record(lot.supplier).standing.spell - lot.spell
+}
+
+// Tightening a supplier ages all of its lots, and nothing else makes a lot older or newer.
+spec fn ages_with_its_supplier(code: Code, before: State, after: State) -> Bool {
+  sees_tightening = before.lots.row(code) is some(lot)
+    and before.saved_record(lot.supplier).standing.level is not :tightened
+    and after.saved_record(lot.supplier).standing.level is :tightened
+  spells_begun = if sees_tightening { 1 } else { 0 }
+  after.spells_since_plan(code) == before.spells_since_plan(code) + spells_begun
+}
+
 spec fn State.keeps_other_lots(self, before: State, code: Code) -> Bool {
   every other: Code {
     other == code or identical(@lots.row(other), before.lots.row(other))
@@ -189,6 +206,15 @@ pub fn State.report(edit self, code: Code, defects: Defects) -> Verdict fails Re
       and @suppliers.differs_only_at(old @suppliers, first.supplier)
   } else {
     identical(self, old self)
+  }
+
+  // A lot that has waited through a tightening eases no one's inspection, and lengthens no run.
+  claim if (old self).spells_since_plan(code) > 0 {
+    every supplier: Code {
+      was = (old self).saved_record(supplier).standing
+      now = @saved_record(supplier).standing
+      now.level.strictness >= was.level.strictness and now.run <= was.run
+    }
   }
 
   lot = @lot(code)
