@@ -348,6 +348,44 @@ test "the server doesn't start on tables with a mistake" {
   })
 }
 
+// The example's tables, with other plans in the row on that line. They're given as sample/accept,
+// for reduced, normal and tightened, as in "20/1 50/1 80/1".
+fn tables_with(line: Int, plans: Str) -> Text {
+  var lines = example.file.lines().map(text => "{text}")
+  (head, _) = lines[line - 1].cut(',')
+  (_, tail) = lines[line - 1].cut_last('}')
+  var row = "{head}"
+  for i, plan in plans.words().list() {
+    level = ["reduced", "normal", "tightened"][i]
+    row.add(", \"{level}\": \{\"sample\": {plan.replace("/", `, "accept": `)}}")
+  }
+
+  lines[line - 1] = "{row}}{tail else ""}"
+  lines.join("\n")
+}
+
+fn check_refusal(file: Str, check_message: fn(Str)) {
+  scenarios.run(main, autostart: false, files: [("tables.json", file)], () => {
+    outcome = run_command("--listen 127.0.0.1:8090 --tables tables.json")
+    expect outcome.exit_code == 2
+    check_message(outcome.stderr)
+  })
+}
+
+// Expects a message that gives the reason, and the row's line or else its table and `up_to`.
+fn check_row_is_refused(line: Int, plans: Str, reason: Str) {
+  name = if line < 15 { "containers" } else { "printed" }
+  up_to = example.file.lines()[line - 1].words().list()[1].trim_suffix(",")
+  check_refusal(tables_with(line, plans), message => {
+    expect message.contains(reason)
+    expect message.contains(":{line}: ") or message.contains("table {name}, up_to {up_to}: ")
+  })
+}
+
+test "a row that's refused for its smallest lot is the one that the message leads to" {
+  check_row_is_refused(10, "200/1 400/2 400/2", "smallest lot")
+}
+
 const inspection: List<Text> = ["PLAN R1 ACME BOTTLE 200", "PICKS R1 1", "RESULT R1 2"]
 
 // Each request has its own socket, so that a late or repeated reply isn't taken for another's.
