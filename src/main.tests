@@ -386,6 +386,19 @@ test "a row that's refused for its smallest lot is the one that the message lead
   check_row_is_refused(10, "200/1 400/2 400/2", "smallest lot")
 }
 
+test "whatever is wrong with any row's plans, the message says so and leads to that row" {
+  (plans, reason) = each(
+    ("20/0 50/0 40/0", "tightened can't be easier than normal"),
+    ("60/0 50/0 80/0", "normal easier than reduced"),
+    ("4000/1 8000/2 8000/2", "smallest lot"),
+    ("20/0 50/0", "tightened is needed"),
+    ("20/0 50/0 0/0", "sample must be"),
+    ("20/0 50/0 10001/0", "sample must be"),
+    ("20/0 50/0 80/-1", "accept must be at least 0"),
+  )
+  check_row_is_refused(each(9, 10, 11, 12, 13, 16, 17), plans, reason)
+}
+
 const inspection: List<Text> = ["PLAN R1 ACME BOTTLE 200", "PICKS R1 1", "RESULT R1 2"]
 
 // Each request has its own socket, so that a late or repeated reply isn't taken for another's.
