@@ -49,6 +49,8 @@ Names are 1 to 40 ASCII letters, digits or `-_./`, and case is ignored. A lot ha
 
 The file is read at startup. It's refused if a stricter level has an easier plan: one with a smaller sample, or that takes more defects per carton to fail. That goes for every lot size in a row, including those that are inspected in full. The first row starts at one carton, so there a stricter level can't have a larger `accept`.
 
+On a refused file, the server exits with 2. If it's for a row's plans, the message says why, and gives the row's table and `up_to`, or one of its lines.
+
 ## Switching
 A new supplier starts on normal inspection.
 

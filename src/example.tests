@@ -1,9 +1,10 @@
 // The example tables that come with the server, for other tests to use.
 import json
 import ./tables { Tables }
+import ./tables_file { Listing }
 
 pub const file: Str = embed "../tables.json"
 
 pub fn load() -> Tables {
-  json.try_decode<Tables>(file) else panic("tables.json is valid")
+  json.decode<Listing>(file).check() catch _ { panic("tables.json is valid") }
 }

@@ -4,7 +4,6 @@
 import cli
 import net
 import serving
-import settings
 import system
 import tasks
 import server/config
@@ -13,6 +12,7 @@ import server/saved_state_disk
 import ./lots { Lot }
 import ./state { State, database }
 import ./tables { Tables }
+import ./tables_file
 import ./talk
 
 // There's no way to plan or judge a lot that goes round the claims of these functions.
@@ -39,7 +39,7 @@ fn serve_until_stopped(address: net.Address, tables: Tables) {
 fn main() {
   system.private_file_modes()  // so that this machine's other users can't read what it saves
   options = cli.read<Options>("inspect")
-  tables = settings.json_file<Tables>(options.tables.path())
+  tables = tables_file.read(options.tables.path())
   folder: Path = options.data?.path() else "data"
   with saved_state.Store = saved_state_disk.open_in(database, folder) {
     database.upkeep().run(() => serve_until_stopped(options.listen, tables))

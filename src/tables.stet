@@ -1,24 +1,33 @@
-// The quality department's sampling tables, as they're read from its JSON file.
-import json { Json }
+// The quality department's sampling tables, and the plan that they give a lot.
 import ./plans { Level, Plan }
 import ./refusal { Refusal }
 import ./units { Cartons, Code }
 
 // The plans for lots of up to `up_to` cartons that no earlier row covers.
 pub data Row { up_to: Cartons, reduced: Plan, normal: Plan, tightened: Plan }
-  where not tightened.is_easier_than(normal) and not normal.is_easier_than(reduced),
-    "tightened can't be easier than normal, nor normal easier than reduced"
 
 pub type Table = List<Row>
   where not it.is_empty() and every i in 1..it.size { it[i - 1].up_to < it[i].up_to },
-    "must have rows, in rising order of up_to",
-    every i in 0..it.size { it[i].has_levels_in_order(smallest_lot(it, i)) },
-    "a stricter level can't be easier for a row's smallest lot, which may be inspected in full"
+    every i in 0..it.size { fault_in_row(it, i) is none }
 
 pub data Item { table: Text, cartons_per_pallet: Cartons }
 
-pub data Tables is Json { items: Map<Code, Item>, tables: Map<Text, Table> }
-  where items.all((_, item) => tables.has(item.table)), "each item must name one of the tables"
+pub data Tables { items: Map<Code, Item>, tables: Map<Text, Table> }
+  where items.all((_, item) => tables.has(item.table))
+
+// Why this row's plans are refused, or none if they're sound.
+pub fn fault_in_row(rows: [Row], at: Int) -> Literal? {
+  require 0 <= at < rows.size
+
+  row = rows[at]
+  if row.tightened.is_easier_than(row.normal) or row.normal.is_easier_than(row.reduced) {
+    "tightened can't be easier than normal, nor normal easier than reduced"
+  } else if not row.has_levels_in_order(smallest_lot(rows, at)) {
+    "a stricter level can't be easier for a row's smallest lot, which may be inspected in full"
+  } else {
+    none
+  }
+}
 
 fn Row.plan(self, level: Level) -> Plan {
   match level {

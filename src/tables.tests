@@ -1,4 +1,6 @@
+import json
 import ./example
+import ./tables_file { Listing }
 
 test "the item, the lot size and the level choose the plan" {
   tables = example.load()
@@ -32,7 +34,7 @@ fn row_json(up_to: Int, reduced: (Int, Int) = (8, 1), tightened: (Int, Int) = (2
 fn complaint(rows: [Text], item: Str = "CAP", table_name: Str = "caps") -> Text {
   items = "\{\"{item}\": \{\"table\": \"caps\", \"cartons_per_pallet\": 9}}"
   file = "\{\"items\": {items}, \"tables\": \{\"{table_name}\": [{rows.join(", ")}]}}"
-  _ = json.decode<Tables>(file) catch e { return "{e}" }
+  _ = json.decode<Listing>(file).check() catch e { return "{e}" }
   ""
 }
 

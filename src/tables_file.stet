@@ -1,0 +1,51 @@
+// Reads the quality department's sampling tables from its JSON file.
+import json { Json }
+import settings
+import ./plans { Plan }
+import ./tables { Item, Row, Table, Tables, fault_in_row }
+import ./units { Cartons, Code }
+
+// Its plans are optional and have no `where`, so that `check_rows` is what refuses them. The JSON
+// reader would give the line that it had reached, which may be past the row.
+data ListedRow { up_to: Cartons, reduced: Plan?, normal: Plan?, tightened: Plan? }
+
+type ListedTable = List<ListedRow>
+  where not it.is_empty() and every i in 1..it.size { it[i - 1].up_to < it[i].up_to },
+    "must have rows, in rising order of up_to"
+
+// The file as it's written, before its rows' plans are checked.
+pub type Listing { items: Map<Code, Item>, tables: Map<Text, ListedTable> }
+  where items.all((_, item) => tables.has(item.table)), "each item must name one of the tables"
+
+pub Listing is Json
+
+pub data BadRow { table: Text, up_to: Cartons, fault: Literal }
+
+pub BadRow is Shown {
+  fn text(self) -> LogLine { "table {@table}, up_to {@up_to}: {@fault}" }
+}
+
+pub fn read(file: Path) -> Tables {
+  listing = settings.json_file<Listing>(file)
+  listing.check() catch bad_row { fail settings.invalid("--tables", bad_row.text()) }
+}
+
+pub fn Listing.check(self) -> Tables fails BadRow {
+  var checked = Map<Text, Table>()
+  for name, listed in @tables { checked[name] = check_rows(name, listed) }
+  Tables { items: @items, tables: checked }
+}
+
+fn check_rows(table: Str, listed: ListedTable) -> Table fails BadRow {
+  var rows = List<Row>()
+  for at, row in listed {
+    up_to = row.up_to
+    reduced = row.reduced else fail BadRow { table, up_to, fault: "reduced is needed" }
+    normal = row.normal else fail BadRow { table, up_to, fault: "normal is needed" }
+    tightened = row.tightened else fail BadRow { table, up_to, fault: "tightened is needed" }
+    rows.push(Row { up_to, reduced, normal, tightened })
+    if fault_in_row(rows, at) is some(fault) { fail BadRow { table, up_to, fault } }
+  }
+
+  rows
+}
