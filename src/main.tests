@@ -8,11 +8,13 @@ import ./example
 
 with scenarios
 
-fn with_server(scenario: fn()) {
+fn with_server(scenario: fn()) { with_tables(example.file, scenario) }
+
+fn with_tables(file: Str, scenario: fn()) {
   scenarios.run(
     main,
     settings: ["--listen", "127.0.0.1:8090", "--tables", "tables.json"],
-    files: [("tables.json", example.file)],
+    files: [("tables.json", file)],
     scenario,
   )
 }
@@ -397,6 +399,16 @@ test "whatever is wrong with any row's plans, the message says so and leads to t
     ("20/0 50/0 80/-1", "accept must be at least 0"),
   )
   check_row_is_refused(each(9, 10, 11, 12, 13, 16, 17), plans, reason)
+}
+
+test "a row's tightened accept can't be larger than its normal one" {
+  check_row_is_refused(10, "20/1 50/1 80/2", "tightened can't have a larger accept than normal")
+}
+
+test "the server starts if only reduced has a smaller accept" {
+  with_tables(tables_with(10, "20/1 50/2 80/2"), () => {
+    expect ask("PLAN R1 ACME BOTTLE 151").contains("normal sample=50 accept=2")
+  })
 }
 
 const inspection: List<Text> = ["PLAN R1 ACME BOTTLE 200", "PICKS R1 1", "RESULT R1 2"]
