@@ -1,7 +1,7 @@
 // The quality department's sampling tables, and the plan that they give a lot.
 import ./plans { Level, Plan }
 import ./refusal { Refusal }
-import ./units { Cartons, Code }
+import ./units { Cartons, Code, Defects }
 
 // The plans for lots of up to `up_to` cartons that no earlier row covers.
 pub data Row { up_to: Cartons, reduced: Plan, normal: Plan, tightened: Plan }
@@ -133,6 +133,21 @@ pub proof fn stricter_is_never_easier(
       row.reduced.for_lot(cartons),
     )
   }
+}
+
+pub proof fn tightened_catches_all_that_normal_does(
+  tables: Tables,
+  item: Code,
+  cartons: Cartons,
+  normal: Plan,
+  tightened: Plan,
+  defects: Defects,
+) {
+  require tables.prescribes(item, cartons, :normal, normal)
+  require tables.prescribes(item, cartons, :tightened, tightened)
+
+  claim tightened.sample >= normal.sample
+  claim if normal.verdict(defects) is :rejected { tightened.verdict(defects) is :rejected }
 }
 
 proof fn order_holds_for_larger_lots(strict: Plan, lax: Plan, smallest: Cartons, cartons: Cartons) {
