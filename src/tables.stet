@@ -24,6 +24,8 @@ pub fn fault_in_row(rows: [Row], at: Int) -> Literal? {
     "tightened can't be easier than normal, nor normal easier than reduced"
   } else if not row.has_levels_in_order(smallest_lot(rows, at)) {
     "a stricter level can't be easier for a row's smallest lot, which may be inspected in full"
+  } else if row.tightened.accept > row.normal.accept {
+    "tightened can't have a larger accept than normal"
   } else {
     none
   }

@@ -52,12 +52,12 @@ test "a mistake in the tables is refused, with the reason" {
 }
 
 // A lot of 20 would be opened in full at both levels, and pass with 2 defects only when tightened.
-// From 30 cartons up, the larger sample makes up for the larger `accept`.
+// From 30 cartons up, it takes no more defects per carton to fail, but still more in all.
 test "tables are refused if tightening would make a small lot's plan easier" {
   uneven = row_json(500, tightened: (50, 2))
   expect complaint([uneven]).contains("smallest lot")
   expect complaint([row_json(each(19, 28)), uneven]).contains("smallest lot")
-  expect complaint([row_json(29), uneven]) == ""
+  expect complaint([row_json(29), uneven]).contains("larger accept")
 }
 
 test "so are tables in which a small lot's normal plan is easier than its reduced one" {
