@@ -411,6 +411,23 @@ test "the server starts if only reduced has a smaller accept" {
   })
 }
 
+test "a plan's accept can't be as large as its sample" {
+  check_row_is_refused(10, "20/20 50/1 80/1", "accept must be less than its sample")
+}
+
+test "it may be one less" {
+  with_tables(tables_with(10, "20/19 50/1 80/1"), () => {
+    expect ask("PLAN R1 ACME BOTTLE 151").starts_with("OK")
+  })
+}
+
+test "a lot that's inspected in full keeps the listed accept, however small it is" {
+  with_tables(tables_with(9, "13/1 13/1 13/1"), () => {
+    expect ask("PLAN S1 ACME BOTTLE 1")
+      == "OK PLAN S1 inspection=normal sample=1 accept=1 pallets=1 per_pallet=40 pages=1"
+  })
+}
+
 const inspection: List<Text> = ["PLAN R1 ACME BOTTLE 200", "PICKS R1 1", "RESULT R1 2"]
 
 // Each request has its own socket, so that a late or repeated reply isn't taken for another's.
