@@ -164,3 +164,12 @@ proof fn order_is_transitive(strict: Plan, middle: Plan, lax: Plan) {
 
   claim is_as_strict(strict, lax)
 }
+
+// ## Proof that no plan passes a lot with a defect in every carton of its listed sample
+
+pub proof fn wholly_bad_sample_fails(tables: Tables, item: Code, level: Level, defects: Defects) {
+  claim every row in tables.rows_for(item) {
+    listed = row.plan(level)
+    if defects >= listed.sample { listed.verdict(defects) is :rejected }
+  }
+}
