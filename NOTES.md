@@ -5,7 +5,6 @@
 - **Is the record the supplier's, or the supplier's for one item?** The spec says "that supplier", so bad caps tighten the inspection of the same supplier's bottles, and good bottles can ease that of its caps. Sampling standards usually keep a record for each product.
 - **How long is a run?** The spec gives no numbers, so these are the usual ones from ANSI/ASQ Z1.4: 2 rejected out of 5 to tighten, 5 accepted to return to normal, 10 accepted to reduce, and 1 rejected to end that. That standard's limit numbers, its approval for reduced inspection and its rule for stopping inspection are left out.
 - **Should `accept` shrink when a lot is smaller than its sample?** It doesn't here. So with normal at 20 cartons and 1 defect, and tightened at 50 and 2, a lot of 20 would pass more easily when tightened. The server refuses to start on such tables, rather than invent an `accept` that the department didn't approve. The cure is a row of their own for the small lots.
-- **May `accept` be as large as the sample?** It may here, since a carton can hold many defects. So a mistyped plan of 13/50 loads, and passes a lot with a defect in every carton opened. If defects are counted by the carton, such tables should be refused.
 - **Who may report a result?** The spec has no sign-in, so anyone who can reach the port may. They can also fill the disk with lots, or forge a sender and have a page of picks, some 70 times the request's size, sent there. The alternative is a key for each scanner.
 - **Can a mistake be corrected?** Not here. A mistyped lot size or defect count stands, since a way to replace either would also be a way to ask again.
 
@@ -22,6 +21,7 @@
 10. Once a supplier is tightened, only lots planned since then can ease its inspection. This doesn't cover a spell that began before spells were saved.
 11. Data that an earlier server saved still opens, and each lot in it is judged by its first plan, even one that the tables could no longer give.
 12. For any item and lot size, tightened inspection opens at least as many cartons as normal, and fails on every count of defects that normal fails on.
+13. Every plan in the tables has an `accept` that's less than its `sample`, as they're listed.
 
 ## Other rules
 - Runs follow the order in which results arrive, and not the order of deliveries.

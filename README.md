@@ -47,7 +47,7 @@ Names are 1 to 40 ASCII letters, digits or `-_./`, and case is ignored. A lot ha
 ## The tables
 [tables.json](tables.json) is an example, for the department to replace with its own. It gives each item a table and its usual cartons per pallet. A lot uses the first row whose `up_to` is at least its size, and the row has a `sample` (at most 10,000) and an `accept` for each level. A lot that's smaller than its sample is inspected in full, with the same `accept`.
 
-The file is read at startup. It's refused if a stricter level has an easier plan: one with a smaller sample, or that takes more defects per carton to fail. That goes for every lot size in a row, including those that are inspected in full. The first row starts at one carton, so there a stricter level can't have a larger `accept`.
+The file is read at startup. It's refused unless every plan's `accept` is less than its `sample`, as they're listed. It's refused if a stricter level has an easier plan: one with a smaller sample, or that takes more defects per carton to fail. That goes for every lot size in a row, including those that are inspected in full. The first row starts at one carton, so there a stricter level can't have a larger `accept`.
 
 It's also refused if any row's tightened `accept` is larger than its normal one. After the first row, reduced may have a smaller `accept` than normal, which allows a lot to fail on reduced that would always pass on normal. The example's largest containers have reduced at 80/4 (`sample`/`accept`) and normal at 200/5, so a lot with five defects in all can be rejected on reduced, and never on normal. The same goes for tightened, where its `accept` is larger than reduced's.
 
@@ -71,6 +71,7 @@ These are proved of the calls that finish, assuming that the store library works
 **Plans**
 - A new lot gets a plan exactly when its item's table has a row for its size. Its `sample` and `accept` are that row's, at the level in its supplier's saved record, with the sample cut down to the lot's size.
 - With any tables that pass the checks at startup, a stricter level never opens fewer of a lot's cartons, or takes more defects per carton to fail it. Tightened also fails on every count of defects that normal fails on. That isn't so of normal and reduced (see The tables).
+- In those tables, every plan as it's listed fails a lot that has a defect in each carton of its sample. A lot that's smaller than the sample may still pass with one in every carton, since it keeps the listed `accept`.
 - Asking again with the same details gives the first plan and picks. Other details are refused, except that a repeat may leave out `per-pallet`.
 
 **Picks**

@@ -393,6 +393,7 @@ test "whatever is wrong with any row's plans, the message says so and leads to t
     ("20/0 50/0 40/0", "tightened can't be easier than normal"),
     ("60/0 50/0 80/0", "normal easier than reduced"),
     ("4000/1 8000/2 8000/2", "smallest lot"),
+    ("20/20 50/0 80/0", "accept must be less than its sample"),
     ("20/0 50/0", "tightened is needed"),
     ("20/0 50/0 0/0", "sample must be"),
     ("20/0 50/0 10001/0", "sample must be"),

@@ -26,6 +26,9 @@ pub fn fault_in_row(rows: [Row], at: Int) -> Literal? {
     "a stricter level can't be easier for a row's smallest lot, which may be inspected in full"
   } else if row.tightened.accept > row.normal.accept {
     "tightened can't have a larger accept than normal"
+  } else if Level.all.any(level => row.plan(level).accept >= row.plan(level).sample) {
+    // This can't be a `where` on Plan, since a small lot's plan or a saved one may break it.
+    "each plan's accept must be less than its sample"
   } else {
     none
   }
