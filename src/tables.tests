@@ -69,3 +69,30 @@ test "so are tables in which a small lot's normal plan is easier than its reduce
 test "a row that follows the largest lot is refused without a panic" {
   expect complaint([row_json(1_000_000), row_json(each(1, 1_000_000))]).contains("rising order")
 }
+
+// README.md's rules for a row of `smallest` to 5 cartons, tried on each of those sizes.
+fn follows_the_rules(row: Row, smallest: Cartons) -> Bool {
+  for (lax, strict) in [(row.reduced, row.normal), (row.normal, row.tightened)] {
+    for cartons in smallest..=5 {
+      (fewer, more) = (min(lax.sample, cartons), min(strict.sample, cartons))
+      if more < fewer or (strict.accept + 1) * fewer > (lax.accept + 1) * more { return false }
+    }
+  }
+
+  row.tightened.accept <= row.normal.accept
+    and [row.reduced, row.normal, row.tightened].all(plan => plan.accept < plan.sample)
+}
+
+// The proofs would also hold if every row were refused.
+test "a row of small plans is refused only if it breaks a rule" {
+  plans = List.filled_by(25, i => Plan { sample: i / 5 + 1, accept: i % 5 })
+  first = Row { up_to: each(1..5), reduced: plans[0], normal: plans[0], tightened: plans[0] }
+  for reduced in plans {
+    for normal in plans {
+      for tightened in plans {
+        row = Row { up_to: 5, reduced, normal, tightened }
+        expect (fault_in_row([first, row], 1) is none) == follows_the_rules(row, first.up_to + 1)
+      }
+    }
+  }
+}
