@@ -1,12 +1,7 @@
 # Notes
 
 ## Open questions
-- **What identifies a lot?** The spec doesn't say, but a repeat has to be told from a second delivery of the same size. So the scanner also sends the dock's own receiving code, which has to be unique across all suppliers and items. The server can't tell if the same goods are scanned under a new code.
-- **Is the record the supplier's, or the supplier's for one item?** The spec says "that supplier", so bad caps tighten the inspection of the same supplier's bottles, and good bottles can ease that of its caps. Sampling standards usually keep a record for each product.
-- **How long is a run?** The spec gives no numbers, so these are the usual ones from ANSI/ASQ Z1.4: 2 rejected out of 5 to tighten, 5 accepted to return to normal, 10 accepted to reduce, and 1 rejected to end that. That standard's limit numbers, its approval for reduced inspection and its rule for stopping inspection are left out.
-- **Should `accept` shrink when a lot is smaller than its sample?** It doesn't here. So with normal at 20 cartons and 1 defect, and tightened at 50 and 2, a lot of 20 would pass more easily when tightened. The server refuses to start on such tables, rather than invent an `accept` that the department didn't approve. The cure is a row of their own for the small lots.
-- **Who may report a result?** The spec has no sign-in, so anyone who can reach the port may. They can also fill the disk with lots, or forge a sender and have a page of picks, some 70 times the request's size, sent there. The alternative is a key for each scanner.
-- **Can a mistake be corrected?** Not here. A mistyped lot size or defect count stands, since a way to replace either would also be a way to ask again.
+None.
 
 ## Rules that must always hold
 1. A lot is judged by the plan that it was first given.
@@ -24,10 +19,16 @@
 13. Every plan in the tables has an `accept` that's less than its `sample`, as they're listed.
 
 ## Other rules
+- A lot is known by the dock's receiving code, which has to be unique across all suppliers and items. The server can't tell if the same goods are scanned under a new code.
+- A supplier's record covers all of its items, so bad caps tighten the inspection of its bottles, and good bottles can ease that of its caps.
+- The run lengths are those under Switching in README.md, and a tiny lot counts like any other.
+- `accept` never shrinks, even for a lot that has no more cartons than that.
+- There's no sign-in or quota, as the port is on a trusted network.
+- A mistyped lot size or defect count stands.
 - Runs follow the order in which results arrive, and not the order of deliveries.
 - A spell of tightened inspection begins when a supplier moves onto it. A rejection while it's tightened doesn't begin another.
 - An accepted lot adds only to the totals if it was first planned before its supplier's latest spell began, or at an easier level than the supplier is now on. It isn't in any run, or among the five within which two rejections tighten inspection. A rejected lot always counts.
-- A lot that was planned before spells were saved isn't taken to be older than any spell, until its supplier's next one begins.
+- A lot that was planned before spells were saved counts as planned since its supplier's latest, until the next one begins.
 - The rejection that ends reduced inspection counts as the first of the two that tighten it.
 - The five lots that end tightened inspection don't count toward the ten for reduced.
 - Suppliers aren't listed anywhere, so a misspelled name is a new supplier on normal inspection.

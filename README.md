@@ -24,6 +24,8 @@ Picks are random, so yours will differ. **Keep the port on a trusted network.** 
 
 **After the first start, set `DATA_THERE=1`** in the server's environment. Otherwise a wrong or unmounted `--data` starts it with no lots, and with every supplier on normal inspection.
 
+Data from a version that didn't save spells of tightened inspection opens as it is, and its waiting lots count as before until their supplier is next tightened. Once any supplier has been, that version refuses the data.
+
 ## The protocol
 A request is one datagram of words, at most 1,200 bytes, and so is its reply. **Any request is safe to repeat,** so a scanner that hears nothing just sends it again. A reply repeats its request's first two words, so that a late one can be recognized.
 
@@ -98,6 +100,7 @@ These are proved of the calls that finish, assuming that the store library works
 
 The proofs begin with a parsed request, and end with the text of its reply. The rest is only tested:
 - Reading the tables' file and the requests, and sending each reply to its scanner.
+- That sound tables aren't refused, that a refusal leads to its row, and that an earlier version's data opens and counts as it should.
 - The rest of a reply's wording. That includes printing the right stacking and totals, giving the right reason for a refusal, and fitting in a datagram.
 - That every carton is equally likely to be picked, that no pattern of bad cartons is missed more often than by chance, and that each lot gets a fresh draw.
 - Scanners that act at once, that nothing is told before it's saved, and that it then outlasts a crash, a power cut or a full disk.
