@@ -24,7 +24,7 @@ Picks are random, so yours will differ. **Keep the port on a trusted network.** 
 
 **After the first start, set `DATA_THERE=1`** in the server's environment. Otherwise a wrong or unmounted `--data` starts it with no lots, and with every supplier on normal inspection.
 
-Data from a version that didn't save spells of tightened inspection opens as it is, and its waiting lots count as before until their supplier is next tightened. Once any supplier has been, that version refuses the data.
+Data from a version that didn't save spells of tightened inspection opens as it is, and its waiting lots count as before until their supplier is next tightened. Once this version has tightened any supplier, the older one refuses the data.
 
 ## The protocol
 A request is one datagram of words, at most 1,200 bytes, and so is its reply. **Any request is safe to repeat,** so a scanner that hears nothing just sends it again. A reply repeats its request's first two words, so that a late one can be recognized.
