@@ -528,14 +528,16 @@ test "a request isn't refused for differing from one that's still being saved" {
 // - CORE's LAX, whose plan is 20/20. B2's is 30/21, from the same row.
 const old_data = embed "../test/old-data/"
 
-fn with_old_data(scenario: fn()) {
+fn with_old_data(scenario: fn()) { with_data(old_data, scenario) }
+
+fn with_data(folder: [(Str, [u8])], scenario: fn()) {
   scenarios.run(
     main,
     autostart: false,
     settings: ["DATA_THERE=1", "--listen", "127.0.0.1:8090", "--tables", "tables.json"],
     files: [("tables.json", example.file)],
     () => {
-      for (name, bytes) in old_data { write_file("data/{name}", bytes) }
+      for (name, bytes) in folder { write_file("data/{name}", bytes) }
       start([])
       scenario()
     },
@@ -569,5 +571,25 @@ test "they stop counting when their supplier's next spell begins" {
     report(["B1"], defects: 1)
     report(["B3"], defects: 0)
     expect ask("SUPPLIER BEST").ends_with("tightened run=1 accepted=1 rejected=3")
+  })
+}
+
+// The same for the second layout (saved/0002), from the last server that took just one count.
+// - ACME's O1 and O2 are 400 bottles each. O1 had one defect, and O2 is waiting.
+// - BEST was tightened by B1 and B2, which had the largest count. B3 has passed since, and B4 to B6
+//   are waiting.
+const ungraded_data = embed "../test/ungraded-data/"
+
+test "data from before defects were graded opens, and its results stand" {
+  with_data(ungraded_data, () => {
+    expect ask("PLAN O2 ACME BOTTLE 400")
+      == "OK PLAN O2 inspection=normal sample=50 accept=1 pallets=10 per_pallet=40 pages=1"
+    expect ask("PICKS O1 1").starts_with("OK PICKS O1 page=1/1 1:2 1:4 1:5 1:29 1:35 2:9 ")
+    expect ask("RESULT O1 1") == "OK RESULT O1 defects=1 verdict=accepted"
+    expect ask("RESULT O1 0") == "ERR RESULT O1 different_result"
+    expect ask("RESULT B2 {Int.max_value()}").ends_with("verdict=rejected")
+    expect ask("RESULT B3 1") == "ERR RESULT B3 different_result"
+    report(["B3", "B4"], defects: 0)
+    expect ask("SUPPLIER BEST").ends_with("tightened run=2 accepted=2 rejected=2")
   })
 }

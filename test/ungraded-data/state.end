@@ -1,0 +1,2 @@
+
+4108642830 5218 22 2 3291
