@@ -351,7 +351,7 @@ test "the server doesn't start on tables with a mistake" {
 }
 
 // The example's tables, with other plans in the row on that line. They're given as sample/accept,
-// for reduced, normal and tightened, as in "20/1 50/1 80/1".
+// with any accept_total, for reduced, normal and tightened, as in "20/1/3 50/1/5 80/1".
 fn tables_with(line: Int, plans: Str) -> Text {
   var lines = example.file.lines().map(text => "{text}")
   (head, _) = lines[line - 1].cut(',')
@@ -359,7 +359,12 @@ fn tables_with(line: Int, plans: Str) -> Text {
   var row = "{head}"
   for i, plan in plans.words().list() {
     level = ["reduced", "normal", "tightened"][i]
-    row.add(", \"{level}\": \{\"sample\": {plan.replace("/", `, "accept": `)}}")
+    var fields = List<Text>()
+    for at, number in plan.split('/').list() {
+      fields.push("\"{["sample", "accept", "accept_total"][at]}\": {number}")
+    }
+
+    row.add(", \"{level}\": \{{fields.join(", ")}}")
   }
 
   lines[line - 1] = "{row}}{tail else ""}"
@@ -388,6 +393,8 @@ test "a row that's refused for its smallest lot is the one that the message lead
   check_row_is_refused(10, "200/1 400/2 400/2", "smallest lot")
 }
 
+const row_lines = [9, 10, 11, 12, 13, 16, 17]
+
 test "whatever is wrong with any row's plans, the message says so and leads to that row" {
   (plans, reason) = each(
     ("20/0 50/0 40/0", "tightened can't be easier than normal"),
@@ -399,11 +406,28 @@ test "whatever is wrong with any row's plans, the message says so and leads to t
     ("20/0 50/0 10001/0", "sample must be"),
     ("20/0 50/0 80/-1", "accept must be at least 0"),
   )
-  check_row_is_refused(each(9, 10, 11, 12, 13, 16, 17), plans, reason)
+  check_row_is_refused(each(row_lines), plans, reason)
+}
+
+test "if it's an accept_total that's wrong, the message names that too" {
+  (plans, reason) = each(
+    ("20/1/3 50/1/5 80/1/0", "accept_total can't be less than its accept"),
+    ("20/1/3 50/1/0 80/1/4", "accept_total can't be less than its accept"),
+    ("20/1/0 50/1/5 80/1/4", "accept_total can't be less than its accept"),
+    ("20/1/20 50/1/5 80/1/4", "accept_total must be less than its sample"),
+    ("20/1 50/1/5 80/1/4", "more defects per carton to exceed accept_total"),
+    ("4000/0/1 8000/0/2 8000/0/2", "accept_total can't be easier for a row's smallest lot"),
+    ("20/0 50/0 80/0/-1", "accept_total must be at least 0"),
+  )
+  check_row_is_refused(each(row_lines), plans, reason)
 }
 
 test "a row's tightened accept can't be larger than its normal one" {
   check_row_is_refused(10, "20/1 50/1 80/2", "tightened can't have a larger accept than normal")
+}
+
+test "nor can its tightened accept_total" {
+  check_row_is_refused(10, "20/1/3 50/1/5 80/1/6", "can't have a larger accept_total than normal")
 }
 
 test "the server starts if only reduced has a smaller accept" {

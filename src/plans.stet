@@ -1,5 +1,5 @@
 // Sampling plans, and the levels of inspection that they belong to.
-import json { Json }
+import bytes { Bytes }
 import ./units { Cartons, Defects, SampleSize }
 
 pub table Level | strictness: Int {
@@ -10,8 +10,21 @@ pub table Level | strictness: Int {
 
 pub type Verdict = accepted | rejected
 
-// Inspect `sample` cartons, and accept the lot if they hold at most `accept` defects.
-pub data Plan is Json { sample: SampleSize, accept: Defects }
+// Inspect `sample` cartons, which may hold at most `accept` major defects, and `accept_total` major
+// and minor ones together.
+pub data Plan { sample: SampleSize, accept: Defects, accept_total: Defects }
+  where accept <= accept_total
+
+pub Plan is Bytes {
+  version = 2
+  fn upgrade(take old: PlanV1) -> Plan {
+    Plan { sample: old.sample, accept: old.accept, accept_total: old.accept }
+  }
+}
+
+// A plan as it was saved before defects were graded.
+data PlanV1 { sample: SampleSize, accept: Defects }
+pub PlanV1 is Bytes
 
 pub fn Plan.verdict(self, defects: Defects) -> Verdict {
   if defects <= @accept { :accepted } else { :rejected }
@@ -24,5 +37,8 @@ pub fn Plan.is_easier_than(self, other: Plan) -> Bool {
 
 // A lot that's smaller than the sample is inspected in full.
 pub fn Plan.for_lot(self, cartons: Cartons) -> Plan {
-  Plan { sample: min(@sample, cartons), accept: @accept }
+  Plan { ..self, sample: min(@sample, cartons) }
 }
+
+// Puts `accept_total` in place of `accept`, so that a check of the one can be made of the other.
+pub fn Plan.by_total(self) -> Plan { Plan { ..self, accept: @accept_total } }

@@ -19,18 +19,53 @@ pub data Tables { items: Map<Code, Item>, tables: Map<Text, Table> }
 pub fn fault_in_row(rows: [Row], at: Int) -> Literal? {
   require 0 <= at < rows.size
 
-  row = rows[at]
-  if row.tightened.is_easier_than(row.normal) or row.normal.is_easier_than(row.reduced) {
-    "tightened can't be easier than normal, nor normal easier than reduced"
-  } else if not row.has_levels_in_order(smallest_lot(rows, at)) {
-    "a stricter level can't be easier for a row's smallest lot, which may be inspected in full"
-  } else if row.tightened.accept > row.normal.accept {
-    "tightened can't have a larger accept than normal"
-  } else if Level.all.any(level => row.plan(level).accept >= row.plan(level).sample) {
+  smallest = smallest_lot(rows, at)
+  rows[at].fault(smallest)?.about_accept() else rows[at].by_totals().fault(smallest)?.about_total()
+}
+
+type Fault = out_of_order | out_of_order_for_smallest | tightened_above_normal | passes_whole_sample
+
+fn Row.fault(self, smallest: Cartons) -> Fault? {
+  if @tightened.is_easier_than(@normal) or @normal.is_easier_than(@reduced) {
+    :out_of_order
+  } else if not @has_levels_in_order(smallest) {
+    :out_of_order_for_smallest
+  } else if @tightened.accept > @normal.accept {
+    :tightened_above_normal
+  } else if Level.all.any(level => @plan(level).accept >= @plan(level).sample) {
     // This can't be a `where` on Plan, since a small lot's plan or a saved one may break it.
-    "each plan's accept must be less than its sample"
+    :passes_whole_sample
   } else {
     none
+  }
+}
+
+fn Fault.about_accept(self) -> Literal {
+  match self {
+    :out_of_order => "tightened can't be easier than normal, nor normal easier than reduced"
+    :out_of_order_for_smallest =>
+      "a stricter level can't be easier for a row's smallest lot, which may be inspected in full"
+    :tightened_above_normal => "tightened can't have a larger accept than normal"
+    :passes_whole_sample => "each plan's accept must be less than its sample"
+  }
+}
+
+fn Fault.about_total(self) -> Literal {
+  match self {
+    :out_of_order => "a stricter level can't take more defects per carton to exceed accept_total"
+    :out_of_order_for_smallest =>
+      "a stricter level's accept_total can't be easier for a row's smallest lot"
+    :tightened_above_normal => "tightened can't have a larger accept_total than normal"
+    :passes_whole_sample => "each plan's accept_total must be less than its sample"
+  }
+}
+
+fn Row.by_totals(self) -> Row {
+  Row {
+    up_to: @up_to,
+    reduced: @reduced.by_total(),
+    normal: @normal.by_total(),
+    tightened: @tightened.by_total(),
   }
 }
 
@@ -85,6 +120,7 @@ pub spec fn Tables.prescribes(self, item: Code, cartons: Int, level: Level, plan
       and cartons <= row.up_to
       and plan.sample == min(listed.sample, cartons)
       and plan.accept == listed.accept
+      and plan.accept_total == listed.accept_total
   }
 }
 

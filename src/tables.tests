@@ -1,18 +1,24 @@
 import json
 import ./example
 import ./tables_file { Listing }
+import ./units { SampleSize }
+
+// A plan that lists no `accept_total`.
+fn ungraded(sample: SampleSize, accept: Defects) -> Plan {
+  Plan { sample, accept, accept_total: accept }
+}
 
 test "the item, the lot size and the level choose the plan" {
   tables = example.load()
-  expect tables.plan("BOTTLE", 150, :normal) == Plan { sample: 13, accept: 0 }
-  expect tables.plan("BOTTLE", 151, :normal) == Plan { sample: 50, accept: 1 }
-  expect tables.plan("BOTTLE", 151, :reduced) == Plan { sample: 20, accept: 1 }
-  expect tables.plan("BOTTLE", 151, :tightened) == Plan { sample: 80, accept: 1 }
-  expect tables.plan("LABEL", 151, :normal) == Plan { sample: 50, accept: 0 }
+  expect tables.plan("BOTTLE", 150, :normal) == ungraded(sample: 13, accept: 0)
+  expect tables.plan("BOTTLE", 151, :normal) == ungraded(sample: 50, accept: 1)
+  expect tables.plan("BOTTLE", 151, :reduced) == ungraded(sample: 20, accept: 1)
+  expect tables.plan("BOTTLE", 151, :tightened) == ungraded(sample: 80, accept: 1)
+  expect tables.plan("LABEL", 151, :normal) == ungraded(sample: 50, accept: 0)
 }
 
 test "a lot that's smaller than its sample is inspected in full" {
-  expect example.load().plan("BOTTLE", 4, each(Level.all)) == Plan { sample: 4, accept: 0 }
+  expect example.load().plan("BOTTLE", 4, each(Level.all)) == ungraded(sample: 4, accept: 0)
 }
 
 test "there's no plan for what the tables don't cover" {
@@ -76,16 +82,25 @@ fn follows_the_rules(row: Row, smallest: Cartons) -> Bool {
     for cartons in smallest..=5 {
       (fewer, more) = (min(lax.sample, cartons), min(strict.sample, cartons))
       if more < fewer or (strict.accept + 1) * fewer > (lax.accept + 1) * more { return false }
+      if (strict.accept_total + 1) * fewer > (lax.accept_total + 1) * more { return false }
     }
   }
 
   row.tightened.accept <= row.normal.accept
+    and row.tightened.accept_total <= row.normal.accept_total
     and [row.reduced, row.normal, row.tightened].all(plan => plan.accept < plan.sample)
+    and [row.reduced, row.normal, row.tightened].all(plan => plan.accept_total < plan.sample)
 }
 
 // The proofs would also hold if every row were refused.
 test "a row of small plans is refused only if it breaks a rule" {
-  plans = List.filled_by(25, i => Plan { sample: i / 5 + 1, accept: i % 5 })
+  var plans = List<Plan>()
+  for sample in 1..=5 {
+    for accept in 0..5 {
+      for accept_total in accept..5 { plans.push(Plan { sample, accept, accept_total }) }
+    }
+  }
+
   first = Row { up_to: each(1..5), reduced: plans[0], normal: plans[0], tightened: plans[0] }
   for reduced in plans {
     for normal in plans {
