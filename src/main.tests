@@ -381,7 +381,7 @@ fn check_refusal(file: Str, check_message: fn(Str)) {
 
 // Expects a message that gives the reason, and the row's line or else its table and `up_to`.
 fn check_row_is_refused(line: Int, plans: Str, reason: Str) {
-  name = if line < 15 { "containers" } else { "printed" }
+  name = if line < 16 { "containers" } else if line < 20 { "printed" } else { "vials" }
   up_to = example.file.lines()[line - 1].words().list()[1].trim_suffix(",")
   check_refusal(tables_with(line, plans), message => {
     expect message.contains(reason)
@@ -390,10 +390,10 @@ fn check_row_is_refused(line: Int, plans: Str, reason: Str) {
 }
 
 test "a row that's refused for its smallest lot is the one that the message leads to" {
-  check_row_is_refused(10, "200/1 400/2 400/2", "smallest lot")
+  check_row_is_refused(11, "200/1 400/2 400/2", "smallest lot")
 }
 
-const row_lines = [9, 10, 11, 12, 13, 16, 17]
+const row_lines = [10, 11, 12, 13, 14, 17, 18, 21, 22]
 
 test "whatever is wrong with any row's plans, the message says so and leads to that row" {
   (plans, reason) = each(
@@ -423,31 +423,31 @@ test "if it's an accept_total that's wrong, the message names that too" {
 }
 
 test "a row's tightened accept can't be larger than its normal one" {
-  check_row_is_refused(10, "20/1 50/1 80/2", "tightened can't have a larger accept than normal")
+  check_row_is_refused(11, "20/1 50/1 80/2", "tightened can't have a larger accept than normal")
 }
 
 test "nor can its tightened accept_total" {
-  check_row_is_refused(10, "20/1/3 50/1/5 80/1/6", "can't have a larger accept_total than normal")
+  check_row_is_refused(22, "20/1/3 50/1/5 80/1/6", "can't have a larger accept_total than normal")
 }
 
 test "the server starts if only reduced has a smaller accept" {
-  with_tables(tables_with(10, "20/1 50/2 80/2"), () => {
+  with_tables(tables_with(11, "20/1 50/2 80/2"), () => {
     expect ask("PLAN R1 ACME BOTTLE 151").contains("normal sample=50 accept=2")
   })
 }
 
 test "a plan's accept can't be as large as its sample" {
-  check_row_is_refused(10, "20/20 50/1 80/1", "accept must be less than its sample")
+  check_row_is_refused(11, "20/20 50/1 80/1", "accept must be less than its sample")
 }
 
 test "it may be one less" {
-  with_tables(tables_with(10, "20/19 50/1 80/1"), () => {
+  with_tables(tables_with(11, "20/19 50/1 80/1"), () => {
     expect ask("PLAN R1 ACME BOTTLE 151").starts_with("OK")
   })
 }
 
 test "a lot that's inspected in full keeps the listed accept, however small it is" {
-  with_tables(tables_with(9, "13/1 13/1 13/1"), () => {
+  with_tables(tables_with(10, "13/1 13/1 13/1"), () => {
     expect ask("PLAN S1 ACME BOTTLE 1")
       == "OK PLAN S1 inspection=normal sample=1 accept=1 pallets=1 per_pallet=40 pages=1"
   })
@@ -616,4 +616,28 @@ test "data from before defects were graded opens, and its results stand" {
     report(["B3", "B4"], defects: 0)
     expect ask("SUPPLIER BEST").ends_with("tightened run=2 accepted=2 rejected=2")
   })
+}
+
+// ## Critical, major and minor defects
+
+test "a plan gives its accept_total if that's larger, and it doesn't shrink for a small lot" {
+  with_server(() => {
+    expect ask("PLAN V1 ACME VIAL 400")
+      == "OK PLAN V1 inspection=normal sample=50 accept=1"
+        + " accept_total=5 pallets=8 per_pallet=50 pages=1"
+    expect ask("PLAN L1 ACME LABEL 5000")
+      == "OK PLAN L1 inspection=normal sample=200 accept=1 pallets=50 per_pallet=100 pages=2"
+    expect ask("PLAN S1 OTHER VIAL 2")
+      == "OK PLAN S1 inspection=normal sample=2 accept=0"
+        + " accept_total=2 pallets=1 per_pallet=50 pages=1"
+  })
+}
+
+test "an accept_total may be left out, equal its accept or normal's, or be one short of its sample" {
+  (plans, shown) = each(
+    ("20/1/19 50/1/5 80/1/5", " accept=1 accept_total=5 pallets="),
+    ("20/1/3 50/1/5 80/1", " accept=1 accept_total=5 pallets="),
+    ("20/1/1 50/1/1 80/1/1", " accept=1 pallets="),
+  )
+  with_tables(tables_with(22, plans), () => { expect ask("PLAN V1 ACME VIAL 400").contains(shown) })
 }

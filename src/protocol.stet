@@ -1,7 +1,7 @@
 // The text of requests and replies. Each is one datagram, and README.md describes them.
 import ./lots { Delivery, Lot }
 import ./picks { Pick }
-import ./plans { Verdict }
+import ./plans { Plan, Verdict }
 import ./refusal { Refusal }
 import ./suppliers { Record }
 import ./units { Cartons, Code, Defects }
@@ -82,12 +82,18 @@ spec fn word_for(pick: Pick) -> [u8] {
 }
 
 pub fn plan_text(lot: Lot) -> Text {
-  claim result.starts_with(
-    "inspection={lot.level.name} sample={lot.plan.sample} accept={lot.plan.accept} "
-  )
+  spec opening = "inspection={lot.level.name} sample={lot.plan.sample} accept={lot.plan.accept}"
+  claim if lot.plan.accept_total == lot.plan.accept {
+    result.starts_with("{opening} pallets=")
+  } else {
+    result.starts_with("{opening} accept_total={lot.plan.accept_total} pallets=")
+  }
+
   claim result.ends_with(" pages={last_page(lot.picks)}")
 
-  "inspection={lot.level.name} sample={lot.plan.sample} accept={lot.plan.accept}"
+  Plan { sample, accept, accept_total } = lot.plan
+  total = if accept_total > accept { " accept_total={accept_total}" } else { "" }
+  "inspection={lot.level.name} sample={sample} accept={accept}{total}"
     + " pallets={lot.layout.pallets()} per_pallet={lot.layout.per_pallet}"
     + " pages={page_count(lot.picks)}"
 }
