@@ -2,11 +2,11 @@
 import random
 import server/store
 import ./picks { Layout, Pick }
-import ./plans { Level, Plan }
+import ./plans { Counts, Level, Plan }
 import ./refusal { Refusal }
 import ./suppliers { Spell, Standing }
 import ./tables { Tables }
-import ./units { Cartons, Code, Defects }
+import ./units { Cartons, Code }
 
 // What the scanner says has arrived. `per_pallet` is none if it's stacked as the item usually is.
 pub data Delivery { supplier: Code, item: Code, cartons: Cartons, per_pallet: Cartons? = none }
@@ -20,8 +20,8 @@ pub type Lot {
   pub readonly level: Level,
   pub readonly plan: Plan,
   pub readonly picks: List<Pick>,
-  pub readonly defects: Defects? = none,  // none until the result is reported
-  pub readonly spell: Spell = 0,          // its supplier's latest when it was planned
+  pub readonly defects: Counts? = none,  // none until the result is reported
+  pub readonly spell: Spell = 0,         // its supplier's latest when it was planned
 }
 
 pub Lot is store.Row
@@ -82,4 +82,4 @@ pub fn Lot.matches(self, delivery: Delivery) -> Bool {
     and (delivery.per_pallet is none or delivery.per_pallet == @layout.per_pallet)
 }
 
-pub fn Lot.with_result(self, defects: Defects) -> Lot { Lot { ..self, defects } }
+pub fn Lot.with_result(self, defects: Counts) -> Lot { Lot { ..self, defects } }

@@ -8,7 +8,22 @@ pub table Level | strictness: Int {
   tightened     | 3
 }
 
-pub type Verdict = accepted | rejected
+// The defects that were found in a lot's sample, by grade.
+pub data Counts { critical: Defects, major: Defects, minor: Defects }
+
+// A single count, whether it's sent or was saved, means that many major defects and no others.
+pub fn Counts.single(defects: Defects) -> Counts {
+  Counts { critical: 0, major: defects, minor: 0 }
+}
+
+pub Counts is Bytes {
+  version = 2
+  fn upgrade(take old: Defects) -> Counts { Counts.single(old) }
+}
+
+pub type Cause = critical | major | total
+
+pub type Verdict = accepted | rejected(Cause)
 
 // Inspect `sample` cartons, which may hold at most `accept` major defects, and `accept_total` major
 // and minor ones together.
@@ -26,8 +41,16 @@ pub Plan is Bytes {
 data PlanV1 { sample: SampleSize, accept: Defects }
 pub PlanV1 is Bytes
 
-pub fn Plan.verdict(self, defects: Defects) -> Verdict {
-  if defects <= @accept { :accepted } else { :rejected }
+pub fn Plan.verdict(self, counts: Counts) -> Verdict {
+  if counts.critical > 0 {
+    :rejected(:critical)
+  } else if counts.major > @accept {
+    :rejected(:major)
+  } else if i128(counts.major) + counts.minor > @accept_total {
+    :rejected(:total)
+  } else {
+    :accepted
+  }
 }
 
 // A plan is easier if it opens fewer cartons, or if it takes more defects per carton to fail it.
@@ -42,3 +65,22 @@ pub fn Plan.for_lot(self, cartons: Cartons) -> Plan {
 
 // Puts `accept_total` in place of `accept`, so that a check of the one can be made of the other.
 pub fn Plan.by_total(self) -> Plan { Plan { ..self, accept: @accept_total } }
+
+// ## Proofs that a lot never gains by a defect
+
+pub proof fn critical_defect_is_never_accepted(plan: Plan, counts: Counts) {
+  claim if plan.verdict(counts) is :accepted { counts.critical == 0 }
+}
+
+// Whether these counts can be reached from `other` by adding defects and raising their grades.
+pub spec fn Counts.are_as_bad_as(self, other: Counts) -> Bool {
+  @critical >= other.critical
+    and @critical + @major >= other.critical + other.major
+    and @critical + @major + @minor >= other.critical + other.major + other.minor
+}
+
+pub proof fn worse_counts_are_still_rejected(plan: Plan, counts: Counts, worse: Counts) {
+  require worse.are_as_bad_as(counts)
+
+  claim if plan.verdict(counts) is :rejected(_) { plan.verdict(worse) is :rejected(_) }
+}

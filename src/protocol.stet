@@ -123,7 +123,7 @@ pub fn verdict_text(defects: Defects, verdict: Verdict) -> Text {
     if verdict is :accepted { " verdict=accepted" } else { " verdict=rejected" }
   )
 
-  "defects={defects} verdict={verdict.name}"
+  "defects={defects} verdict={if verdict is :accepted { "accepted" } else { "rejected" }}"
 }
 
 pub fn record_text(record: Record) -> Text {

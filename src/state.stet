@@ -2,11 +2,11 @@
 import server/saved_state
 import server/store
 import ./lots { Delivery, Lot }
-import ./plans { Verdict }
+import ./plans { Counts, Plan, Verdict }
 import ./refusal { Refusal }
 import ./suppliers { Outcome, Record, Standing }
 import ./tables { Tables }
-import ./units { Code, Defects }
+import ./units { Code }
 
 pub type State {
   lots: store.Table<Code, Lot, store.OnDisk> = store.Table(),  // on disk, since none is removed
@@ -85,7 +85,7 @@ fn totals_add_up(before: State, after: State) -> Bool {
     and after.lots.totals_match(
       before.lots,
       key: lot => lot.supplier,
-      amount: lot => if verdict_of(lot) == :rejected { 1 } else { 0 },
+      amount: lot => if verdict_of(lot) is some(:rejected(_)) { 1 } else { 0 },
       totals: after.suppliers,
       totals_before: before.suppliers,
       total: record => record.rejected,
@@ -108,10 +108,14 @@ fn standings_follow_results(before: State, after: State) -> Bool {
   })
 }
 
-// The rules work this out for themselves, so that a slip in `Plan.verdict` would break them.
-fn verdict_of(lot: Lot) -> Verdict? {
-  defects = try lot.defects
-  if defects > lot.plan.accept { :rejected } else { :accepted }
+fn verdict_of(lot: Lot) -> Verdict? { verdict_by(lot.plan, try lot.defects) }
+
+// The rules and claims work this out for themselves, so that a slip in `Plan.verdict` breaks them.
+fn verdict_by(plan: Plan, counts: Counts) -> Verdict {
+  Counts { critical, major, minor } = counts
+  if critical != 0 { return :rejected(:critical) }
+  if major > plan.accept { return :rejected(:major) }
+  if minor <= plan.accept_total - major { :accepted } else { :rejected(:total) }
 }
 
 pub fn State.lot(self, code: Code) -> Lot fails Refusal {
@@ -188,12 +192,12 @@ pub fn State.plan_lot(edit self, code: Code, delivery: Delivery, tables: Tables,
 
 // Judges a lot by its own plan, and adds it to its supplier's record. A repeat gets the same
 // verdict, and changes nothing.
-pub fn State.report(edit self, code: Code, defects: Defects) -> Verdict fails Refusal {
+pub fn State.report(edit self, code: Code, defects: Counts) -> Verdict fails Refusal {
   spec planned = (old @lots).row(code)
 
   claim succeeds == (planned is some(first) and (first.defects is none or first.defects == defects))
   claim if succeeds and planned is some(first) {
-    (result is :accepted) == (defects <= first.plan.accept) and @lots.row(code)?.defects == defects
+    verdict_by(first.plan, defects) == result and @lots.row(code)?.defects == defects
   }
 
   claim @keeps_other_lots(old self, code)

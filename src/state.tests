@@ -13,7 +13,7 @@ fn bottles(level: Level = :normal, seed: u64 = 1, spell: Size = 0) -> Lot {
 fn rule_broken_by(make_edit: fn(edit State) fails Refusal) -> Text? {
   var before = State {}
   for code in ["OPEN", "JUDGED"] { before.lots.insert(code, bottles()) }
-  _ = before.report("JUDGED", 5)
+  _ = before.report("JUDGED", Counts.single(5))
 
   var after = copy before, tx = saved_state.fake_tx("", Moment.epoch())
   make_edit(edit after)
@@ -28,20 +28,26 @@ const standing_rule = "a standing follows the results"
 
 test "a lot can't be given another plan or other picks, or be removed" {
   expect lot_rule == rule_broken_by(state => state.lots.put("OPEN", bottles(level: :reduced)))
-  expect lot_rule
-    == rule_broken_by(state => state.lots.put("OPEN", bottles(seed: 2).with_result(0)))
+  expect lot_rule == rule_broken_by(
+    state => state.lots.put("OPEN", bottles(seed: 2).with_result(Counts.single(0)))
+  )
   expect lot_rule == rule_broken_by(state => { _ = state.lots.remove("OPEN") })
 }
 
 test "a result can be given, but not changed or withdrawn" {
-  expect rule_broken_by(state => { _ = state.report("OPEN", 0) }) is none
-  expect lot_rule == rule_broken_by(state => state.lots.put("JUDGED", bottles().with_result(0)))
+  expect rule_broken_by(state => { _ = state.report("OPEN", Counts.single(0)) }) is none
+  expect lot_rule
+    == rule_broken_by(state => state.lots.put("JUDGED", bottles().with_result(Counts.single(0))))
   expect lot_rule == rule_broken_by(state => state.lots.put("JUDGED", bottles()))
 }
 
 test "a new lot can't choose its own level, or arrive with a result" {
   expect rule_broken_by(state => state.lots.put("NEW", bottles())) is none
-  lot = each(bottles(level: :reduced), bottles(level: :tightened), bottles().with_result(0))
+  lot = each(
+    bottles(level: :reduced),
+    bottles(level: :tightened),
+    bottles().with_result(Counts.single(0)),
+  )
   expect level_rule == rule_broken_by(state => state.lots.put("NEW", lot))
 }
 
@@ -53,19 +59,21 @@ test "a lot can't be made to look newer than it is" {
 
 // Rejects the lot OPEN, which is ACME's, but counts it as it's told to.
 fn State.reject_and_count(edit self, supplier: Code, verdicts: [Verdict]) {
-  @lots.put("OPEN", bottles().with_result(9))
+  @lots.put("OPEN", bottles().with_result(Counts.single(9)))
   for verdict in verdicts {
     @suppliers.put(supplier, @record(supplier).after(Outcome { level: :normal, spell: 0, verdict }))
   }
 }
 
 test "a result has to be counted once, as its own verdict and for its own supplier" {
-  expect rule_broken_by(state => state.reject_and_count("ACME", [:rejected])) is none
+  expect rule_broken_by(state => state.reject_and_count("ACME", [:rejected(:major)])) is none
   expect totals_rule == rule_broken_by(state => state.reject_and_count("ACME", []))
   expect totals_rule == rule_broken_by(state => state.reject_and_count("ACME", [:accepted]))
-  expect totals_rule == rule_broken_by(state => state.reject_and_count("BEST", [:rejected]))
-  expect totals_rule
-    == rule_broken_by(state => state.reject_and_count("ACME", [:rejected, :rejected]))
+  expect totals_rule == rule_broken_by(state => state.reject_and_count("BEST", [:rejected(:major)]))
+  expect totals_rule == rule_broken_by(state => state.reject_and_count("ACME", [
+    :rejected(:major),
+    :rejected(:major),
+  ]))
 }
 
 test "a supplier's record can't be wiped" {
@@ -82,7 +90,7 @@ fn State.set_level(edit self, supplier: Code, level: Level) {
 test "a level can't move without a result, or stay when a result should move it" {
   expect standing_rule == rule_broken_by(state => state.set_level(each("ACME", "BEST"), :reduced))
   expect standing_rule == rule_broken_by(state => {
-    _ = state.report("OPEN", 9)
+    _ = state.report("OPEN", Counts.single(9))
     state.set_level("ACME", :normal)
   })
 }
@@ -113,7 +121,7 @@ fn Dock.plan(edit self) {
 
 fn Dock.report(edit self, at: Int, verdict: Verdict) {
   lot = @waiting.remove(at)
-  _ = @state.report(lot.code, if verdict is :accepted { 0 } else { 1 })
+  _ = @state.report(lot.code, Counts.single(if verdict is :accepted { 0 } else { 1 }))
   if lot.predates_spell and verdict is :accepted { return }
 
   was_tightened = @model.level is :tightened

@@ -25,7 +25,7 @@ pub data Outcome { level: Level, spell: Spell, verdict: Verdict }
 pub spec fn Record.follows(self, earlier: Record, outcome: Outcome) -> Bool {
   @standing == earlier.standing.after(outcome) and match outcome.verdict {
     :accepted => @accepted == earlier.accepted + 1 and @rejected == earlier.rejected
-    :rejected => @rejected == earlier.rejected + 1 and @accepted == earlier.accepted
+    :rejected(_) => @rejected == earlier.rejected + 1 and @accepted == earlier.accepted
   }
 }
 
@@ -35,16 +35,16 @@ pub fn Record.after(self, outcome: Outcome) -> Record {
   standing = @standing.after(outcome)
   match outcome.verdict {
     :accepted => Record { ..self, standing, accepted: @accepted + 1 }
-    :rejected => Record { ..self, standing, rejected: @rejected + 1 }
+    :rejected(_) => Record { ..self, standing, rejected: @rejected + 1 }
   }
 }
 
 pub fn Standing.after(self, outcome: Outcome) -> Standing {
   claim if outcome.verdict is :accepted { result.level.strictness <= @level.strictness }
-  claim if outcome.verdict is :rejected { result.level is not :reduced }
+  claim if outcome.verdict is :rejected(_) { result.level is not :reduced }
 
   match outcome.verdict {
-    :rejected => @after_rejection()
+    :rejected(_) => @after_rejection()
 
     // The lot was planned before inspection got stricter, so passing says too little to count.
     :accepted if outcome.level.strictness < @level.strictness => self
@@ -75,7 +75,7 @@ fn Standing.after_acceptance(self) -> Standing {
 pub spec fn Standing.sums_up(self, verdicts: [Verdict]) -> Bool {
   @run <= verdicts.size and every i in 0..verdicts.size {
     lots_since = verdicts.size - 1 - i
-    if verdicts[i] is :rejected {
+    if verdicts[i] is :rejected(_) {
       @run <= lots_since and (@follows_rejection or lots_since >= 5)
     }
   }
@@ -104,7 +104,7 @@ pub proof fn switching_follows_history(standing: Standing, earlier: [Verdict], o
 
   // A second rejection within five lots always tightens it.
   claim every i in max(earlier.size - 4, 0)..earlier.size {
-    if earlier[i] is :rejected and outcome.verdict is :rejected { next.level is :tightened }
+    if earlier[i] is :rejected(_) and outcome.verdict is :rejected(_) { next.level is :tightened }
   }
 }
 
@@ -126,10 +126,10 @@ spec fn History.after(self, outcome: Outcome) -> History {
   verdicts = @verdicts + [outcome.verdict]
   at_this_level = verdicts.size - @level_began
   level: Level = match @level {
-    :normal if outcome.verdict is :rejected and @has_rejection_in_last(4) => :tightened
+    :normal if outcome.verdict is :rejected(_) and @has_rejection_in_last(4) => :tightened
     :tightened if at_this_level >= 5 and ends_in_good_run(verdicts, 5) => :normal
     :normal if at_this_level >= 10 and ends_in_good_run(verdicts, 10) => :reduced
-    :reduced if outcome.verdict is :rejected => :normal
+    :reduced if outcome.verdict is :rejected(_) => :normal
     else => @level
   }
 
@@ -142,7 +142,7 @@ spec fn History.after(self, outcome: Outcome) -> History {
 }
 
 spec fn History.has_rejection_in_last(self, lots: Int) -> Bool {
-  any i in max(@verdicts.size - lots, 0)..@verdicts.size { @verdicts[i] is :rejected }
+  any i in max(@verdicts.size - lots, 0)..@verdicts.size { @verdicts[i] is :rejected(_) }
 }
 
 // The run reaches back just to the last rejection, or else to when inspection last eased.
@@ -153,7 +153,7 @@ pub spec fn Standing.agrees_with(self, history: History) -> Bool {
     and 0 <= history.level_began <= run_began
     and ends_in_good_run(history.verdicts, @run)
     and if @follows_rejection {
-      @level is not :reduced and run_began > 0 and history.verdicts[run_began - 1] is :rejected
+      @level is not :reduced and run_began > 0 and history.verdicts[run_began - 1] is :rejected(_)
     } else {
       run_began == history.level_began and not history.has_rejection_in_last(4)
     }

@@ -4,7 +4,7 @@ import ./switching_model { Model, RunLength }
 fn standing_after(lots: Str) -> Standing {
   var standing = Standing {}
   for mark in lots.bytes {
-    verdict: Verdict = if mark == 'X' { :rejected } else { :accepted }
+    verdict: Verdict = if mark == 'X' { :rejected(:major) } else { :accepted }
     standing = standing.after(Outcome { level: standing.level, spell: standing.spell, verdict })
   }
 
@@ -31,7 +31,7 @@ test "ten in a row at normal earn reduced inspection, and one rejection ends it"
 test "a lot from an easier level counts against a supplier, but not for it" {
   tightened = standing_after("XX....")
   expect tightened.after(Outcome { level: :normal, spell: 1, verdict: :accepted }) == tightened
-  expect tightened.after(Outcome { level: :normal, spell: 1, verdict: :rejected }).run == 0
+  expect tightened.after(Outcome { level: :normal, spell: 1, verdict: :rejected(:major) }).run == 0
 }
 
 test "the standing agrees with a look back at the whole history" (

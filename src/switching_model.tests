@@ -12,8 +12,8 @@ pub fn Model.add(edit self, planned_at: Level, verdict: Verdict) {
   @verdicts.push(verdict)
 
   level: Level = match @level {
-    _ if @verdicts.last_items(5).count(each => each is :rejected) >= 2 => :tightened
-    :reduced if verdict is :rejected => :normal
+    _ if @verdicts.last_items(5).count(each => each is :rejected(_)) >= 2 => :tightened
+    :reduced if verdict is :rejected(_) => :normal
     :tightened if @has_run_of(5) => :normal
     :normal if @has_run_of(10) => :reduced
     else => @level
@@ -29,5 +29,5 @@ fn Model.has_run_of(self, lots: Size) -> Bool {
 
 pub fn Model.run(self) -> Int {
   at_this_level = @verdicts[@level_began..]
-  at_this_level.reversed().find(:rejected) else at_this_level.size
+  at_this_level.reversed().find_where(verdict => verdict is :rejected(_)) else at_this_level.size
 }

@@ -1,7 +1,7 @@
 // The quality department's sampling tables, and the plan that they give a lot.
-import ./plans { Level, Plan }
+import ./plans { Counts, Level, Plan }
 import ./refusal { Refusal }
-import ./units { Cartons, Code, Defects }
+import ./units { Cartons, Code }
 
 // The plans for lots of up to `up_to` cartons that no earlier row covers.
 pub data Row { up_to: Cartons, reduced: Plan, normal: Plan, tightened: Plan }
@@ -182,13 +182,13 @@ pub proof fn tightened_catches_all_that_normal_does(
   cartons: Cartons,
   normal: Plan,
   tightened: Plan,
-  defects: Defects,
+  counts: Counts,
 ) {
   require tables.prescribes(item, cartons, :normal, normal)
   require tables.prescribes(item, cartons, :tightened, tightened)
 
   claim tightened.sample >= normal.sample
-  claim if normal.verdict(defects) is :rejected { tightened.verdict(defects) is :rejected }
+  claim if normal.verdict(counts) is :rejected(_) { tightened.verdict(counts) is :rejected(_) }
 }
 
 proof fn order_holds_for_larger_lots(strict: Plan, lax: Plan, smallest: Cartons, cartons: Cartons) {
@@ -206,9 +206,10 @@ proof fn order_is_transitive(strict: Plan, middle: Plan, lax: Plan) {
 
 // ## Proof that no plan passes a lot with a defect in every carton of its listed sample
 
-pub proof fn wholly_bad_sample_fails(tables: Tables, item: Code, level: Level, defects: Defects) {
+pub proof fn wholly_bad_sample_fails(tables: Tables, item: Code, level: Level, counts: Counts) {
+  spec defects = counts.critical + counts.major + counts.minor
   claim every row in tables.rows_for(item) {
     listed = row.plan(level)
-    if defects >= listed.sample { listed.verdict(defects) is :rejected }
+    if defects >= listed.sample { listed.verdict(counts) is :rejected(_) }
   }
 }

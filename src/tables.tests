@@ -1,7 +1,7 @@
 import json
 import ./example
 import ./tables_file { Listing }
-import ./units { SampleSize }
+import ./units { Defects, SampleSize }
 
 // A plan that lists no `accept_total`.
 fn ungraded(sample: SampleSize, accept: Defects) -> Plan {

@@ -6,7 +6,7 @@ import server/rules
 import server/saved_state
 import server/store
 import ./lots { Lot }
-import ./plans { Verdict }
+import ./plans { Counts, Verdict }
 import ./protocol { Command, Request }
 import ./refusal { Refusal }
 import ./state { State, database }
@@ -78,7 +78,9 @@ fn run(subject: Code, command: Command, tables: Tables) -> Text {
     code == subject and command == :plan(delivery) and identical(used, tables)
   }
 
-  claim before State.report(_, code, defects) { code == subject and command == :result(defects) }
+  claim before State.report(_, code, defects) {
+    code == subject and command is :result(sent) and defects == Counts.single(sent)
+  }
 
   // The reply is made from what the state answered about the request's own subject.
   claim if succeeds and command is :plan(_) {
@@ -118,7 +120,10 @@ fn run(subject: Code, command: Command, tables: Tables) -> Text {
       protocol.picks_text(lot.picks, page)
     }
     :result(defects) => {
-      verdict = database.change(rules.no_caller(), (state, _) => state.report(subject, defects))
+      verdict = database.change(
+        rules.no_caller(),
+        (state, _) => state.report(subject, Counts.single(defects)),
+      )
       protocol.verdict_text(defects, verdict)
     }
     :supplier => protocol.record_text(database.state().record(subject))
