@@ -641,3 +641,100 @@ test "an accept_total may be left out, equal its accept or normal's, or be one s
   )
   with_tables(tables_with(22, plans), () => { expect ask("PLAN V1 ACME VIAL 400").contains(shown) })
 }
+
+fn plan_vials(lots: [Text]) {
+  for lot in lots { expect ask("PLAN {lot} ACME VIAL 400").starts_with("OK") }
+}
+
+fn grade(lot: Str, critical: Int, major: Int, minor: Int) -> Text {
+  ask("RESULT {lot} critical={critical} major={major} minor={minor}")
+}
+
+test "a graded result is judged by grade, and a rejection gives its first cause" {
+  with_server(() => {
+    for i, (critical, major, minor, verdict) in [
+      (0, 0, 5, "accepted"),
+      (0, 1, 5, "rejected cause=total"),
+      (0, 0, 6, "rejected cause=total"),
+      (0, 1, Int.max_value(), "rejected cause=total"),
+      (0, 2, 0, "rejected cause=major"),
+      (0, 2, 9, "rejected cause=major"),
+      (1, 2, 9, "rejected cause=critical"),
+    ] {
+      plan_vials(["V{i}"])
+      expect grade("V{i}", critical, major, minor)
+        == "OK RESULT V{i} critical={critical} major={major} minor={minor} verdict={verdict}"
+    }
+  })
+}
+
+test "a plan with no accept_total holds major and minor defects together to its accept" {
+  with_server(() => {
+    for lot in numbered("L", 3) { _ = ask("PLAN {lot} ACME LABEL 5000") }
+    expect grade("L1", 0, 0, 1).ends_with("verdict=accepted")
+    expect grade("L2", 0, 1, 1).ends_with("verdict=rejected cause=total")
+    expect grade("L3", 1, 0, 0).ends_with("verdict=rejected cause=critical")
+  })
+}
+
+test "the three grades are needed once each, in any order and any case" {
+  words = ["MINOR=4", "critical=0", "Major=1"]
+  with_server(() => {
+    plan_vials(["V1"])
+    for i in 0..27 {
+      sent = [words[i / 9], words[i / 3 % 3], words[i % 3]]
+      expect ask("result v1 {sent.join(" ")}")
+        == if words.all(word => sent.has(word)) {
+          "OK RESULT V1 critical=0 major=1 minor=4 verdict=accepted"
+        } else {
+          "ERR RESULT V1 bad_request"
+        }
+    }
+  })
+}
+
+test "a malformed graded result is refused, and leaves the lot open" {
+  with_server(() => {
+    plan_vials(["V1"])
+    for words in [
+      "major=1",
+      "major=1 minor=0",
+      "0 1 0",
+      "critical=0 major=1 major=1",
+      "critical=0 major=1 minor",
+      "critical=0 major=1 minors=0",
+      "critical=0 major=1 total=0",
+      "critical=0 major=1 minor=0 minor=0",
+    ] {
+      expect ask("RESULT V1 {words}") == "ERR RESULT V1 bad_request"
+    }
+
+    for count in ["", "-1", "+1", "=1", " 1", "1.0", "é", "9223372036854775808"] {
+      expect ask("RESULT V1 critical=0 major={count} minor=0") == "ERR RESULT V1 bad_request"
+    }
+
+    expect grade("V1", 0, 0, 3).ends_with("verdict=accepted")
+    expect grade("V2", 0, 0, 0) == "ERR RESULT V2 unknown_lot"
+  })
+}
+
+test "the same three counts in either form are a repeat, and any others are refused" {
+  with_server(() => {
+    plan_vials(["V1", "V2"])
+    for _ in 0..2 {
+      expect ask("RESULT V1 2") == "OK RESULT V1 defects=2 verdict=rejected"
+      expect grade("V1", 0, 2, 0)
+        == "OK RESULT V1 critical=0 major=2 minor=0 verdict=rejected cause=major"
+    }
+
+    for (critical, major, minor) in [(0, 0, 2), (0, 2, 1), (1, 2, 0)] {
+      expect grade("V1", critical, major, minor) == "ERR RESULT V1 different_result"
+    }
+
+    expect ask("SUPPLIER ACME").ends_with("normal run=0 accepted=0 rejected=1")
+    expect grade("V2", 0, 1, 1).ends_with("verdict=accepted")
+    for count in [1, 2] {
+      expect ask("RESULT V2 {count}") == "ERR RESULT V2 different_result"
+    }
+  })
+}

@@ -1,7 +1,7 @@
 // The text of requests and replies. Each is one datagram, and README.md describes them.
 import ./lots { Delivery, Lot }
 import ./picks { Pick }
-import ./plans { Plan, Verdict }
+import ./plans { Counts, Plan, Verdict }
 import ./refusal { Refusal }
 import ./suppliers { Record }
 import ./units { Cartons, Code, Defects }
@@ -17,7 +17,17 @@ pub type Verb = plan | picks | result | supplier
 // A request's first two words. Its reply repeats them, because replies can come late or twice.
 pub data Heading { verb: Verb, subject: Code }
 
-pub type Command = plan(Delivery) | picks(page: Int) | result(Defects) | supplier
+pub type Command = plan(Delivery) | picks(page: Int) | result(Report) | supplier
+
+// A result in the form that it was sent in, which is also the form of its reply.
+pub type Report = single(Defects) | graded(Counts)
+
+pub fn Report.counts(self) -> Counts {
+  match self {
+    :single(defects) => Counts.single(defects)
+    :graded(counts) => counts
+  }
+}
 
 // The command is none if the words after the heading are wrong.
 pub data Request { heading: Heading, command: Command? }
@@ -40,7 +50,8 @@ fn parse_command(verb: Verb, arguments: [Str]) -> Command? {
       :plan(Delivery { ..delivery, per_pallet: try parse_cartons(per_pallet) })
     }
     (:picks, [page]) => :picks(try page.parse_digits(10))
-    (:result, [defects]) => :result(try Defects.of(try defects.parse_digits(10)))
+    (:result, [defects]) => :result(:single(try parse_defects(defects)))
+    (:result, [_, _, _]) => :result(:graded(try parse_counts(arguments)))
     (:supplier, []) => :supplier
     else => none
   }
@@ -53,6 +64,24 @@ fn parse_delivery(supplier: Str, item: Str, cartons: Str) -> Delivery? {
     cartons: try parse_cartons(cartons),
   }
 }
+
+// Three words can only name all three grades by naming each once.
+fn parse_counts(words: [Str]) -> Counts? {
+  require words.size == 3
+
+  Counts {
+    critical: try parse_grade(words, "critical="),
+    major: try parse_grade(words, "major="),
+    minor: try parse_grade(words, "minor="),
+  }
+}
+
+fn parse_grade(words: [Str], label: Str) -> Defects? {
+  word = try words.first_where(word => word.lower_ascii().starts_with(label))
+  parse_defects(word[label.size..])
+}
+
+fn parse_defects(word: Str) -> Defects? { Defects.of(try word.parse_digits(10)) }
 
 fn parse_code(word: Str) -> Code? { Code.of(word.upper_ascii()) }
 
@@ -118,12 +147,33 @@ pub fn picks_text(picks: [Pick], page: Int) -> Text fails Refusal {
   "page={page}/{pages} {words.join(" ")}"
 }
 
-pub fn verdict_text(defects: Defects, verdict: Verdict) -> Text {
-  claim result.ends_with(
-    if verdict is :accepted { " verdict=accepted" } else { " verdict=rejected" }
-  )
+pub fn verdict_text(report: Report, verdict: Verdict) -> Text {
+  claim match report {
+    :single(_) =>
+      result.ends_with(if verdict is :accepted { " verdict=accepted" } else { " verdict=rejected" })
+    :graded(counts) => ends_with_grades(result, counts, verdict)
+  }
 
-  "defects={defects} verdict={if verdict is :accepted { "accepted" } else { "rejected" }}"
+  match (report, verdict) {
+    (:single(defects), :accepted) => "defects={defects} verdict=accepted"
+    (:single(defects), :rejected(_)) => "defects={defects} verdict=rejected"
+    (:graded(counts), _) => graded_text(counts, verdict)
+  }
+}
+
+fn graded_text(counts: Counts, verdict: Verdict) -> Text {
+  "critical={counts.critical} major={counts.major} minor={counts.minor} " + match verdict {
+    :accepted => "verdict=accepted"
+    :rejected(cause) => "verdict=rejected cause={cause.name}"
+  }
+}
+
+spec fn ends_with_grades(text: Text, counts: Counts, verdict: Verdict) -> Bool {
+  grades = "critical={counts.critical} major={counts.major} minor={counts.minor}"
+  match verdict {
+    :accepted => text.ends_with("{grades} verdict=accepted")
+    :rejected(cause) => text.ends_with("{grades} verdict=rejected cause={cause.name}")
+  }
 }
 
 pub fn record_text(record: Record) -> Text {

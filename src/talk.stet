@@ -7,12 +7,12 @@ import server/saved_state
 import server/store
 import ./lots { Lot }
 import ./plans { Counts, Verdict }
-import ./protocol { Command, Request }
+import ./protocol { Command, Report, Request }
 import ./refusal { Refusal }
 import ./state { State, database }
 import ./suppliers { Record }
 import ./tables { Tables }
-import ./units { Code, Defects }
+import ./units { Code }
 
 // More requests than this wait in the socket's buffer, or are dropped and sent again.
 const max_open_requests = 256
@@ -79,7 +79,10 @@ fn run(subject: Code, command: Command, tables: Tables) -> Text {
   }
 
   claim before State.report(_, code, defects) {
-    code == subject and command is :result(sent) and defects == Counts.single(sent)
+    code == subject and command is :result(report) and match report {
+      :single(major) => defects == Counts { critical: 0, major, minor: 0 }
+      :graded(counts) => defects == counts
+    }
   }
 
   // The reply is made from what the state answered about the request's own subject.
@@ -91,8 +94,8 @@ fn run(subject: Code, command: Command, tables: Tables) -> Text {
     any State.lot(_, code) returned lot { code == subject and shows_picks(result, lot, page) }
   }
 
-  claim if succeeds and command is :result(defects) {
-    any State.report(_, _, _) returned verdict { shows_verdict(result, defects, verdict) }
+  claim if succeeds and command is :result(report) {
+    any State.report(_, _, _) returned verdict { shows_verdict(result, report, verdict) }
   }
 
   claim if succeeds and command is :supplier {
@@ -119,12 +122,10 @@ fn run(subject: Code, command: Command, tables: Tables) -> Text {
       lot = store.read_state(database.state(), state => state.lot(subject))
       protocol.picks_text(lot.picks, page)
     }
-    :result(defects) => {
-      verdict = database.change(
-        rules.no_caller(),
-        (state, _) => state.report(subject, Counts.single(defects)),
-      )
-      protocol.verdict_text(defects, verdict)
+    :result(report) => {
+      verdict =
+        database.change(rules.no_caller(), (state, _) => state.report(subject, report.counts()))
+      protocol.verdict_text(report, verdict)
     }
     :supplier => protocol.record_text(database.state().record(subject))
   }
@@ -140,8 +141,8 @@ spec fn shows_picks(text: Text, lot: Lot, page: Int) -> Bool {
   protocol.picks_text(lot.picks, page) returns shown and text == shown
 }
 
-spec fn shows_verdict(text: Text, defects: Defects, verdict: Verdict) -> Bool {
-  text == protocol.verdict_text(defects, verdict)
+spec fn shows_verdict(text: Text, report: Report, verdict: Verdict) -> Bool {
+  text == protocol.verdict_text(report, verdict)
 }
 
 spec fn shows_record(text: Text, record: Record) -> Bool { text == protocol.record_text(record) }
