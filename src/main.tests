@@ -738,3 +738,88 @@ test "the same three counts in either form are a repeat, and any others are refu
     }
   })
 }
+
+fn pass_vials(lots: [Text]) {
+  for lot in lots {
+    plan_vials([lot])
+    expect grade(lot, 0, 0, 0).ends_with("verdict=accepted")
+  }
+}
+
+test "a critical defect takes a supplier from reduced inspection straight to tightened" {
+  with_server(() => {
+    pass_vials(numbered("GOOD", 10))
+    expect ask("PLAN V1 ACME VIAL 400").contains("reduced sample=20 accept=1 accept_total=3 ")
+    _ = grade("V1", 1, 0, 0)
+    power_loss()
+    start([])
+    expect ask("SUPPLIER ACME").ends_with("tightened run=0 accepted=10 rejected=1")
+  })
+}
+
+test "a critical defect begins a new spell during another, and its repeat doesn't" {
+  with_server(() => {
+    interrupt_a_spell(critical: 1, major: 0)
+    expect ask("SUPPLIER ACME").ends_with("tightened run=0 accepted=4 rejected=2")
+
+    pass_vials(numbered("BETTER", 4))
+    expect grade("W1", 1, 0, 0).ends_with("cause=critical")
+    pass_vials(["LAST"])
+    expect ask("SUPPLIER ACME").ends_with("normal run=0 accepted=9 rejected=2")
+  })
+}
+
+test "a rejection for major defects doesn't begin one" {
+  with_server(() => {
+    interrupt_a_spell(critical: 0, major: 2)
+    expect ask("SUPPLIER ACME").ends_with("tightened run=1 accepted=4 rejected=2")
+  })
+}
+
+// Three good lots into a spell, W1 is rejected. Then W2 passes, which had been waiting beside it.
+fn interrupt_a_spell(critical: Int, major: Int) {
+  plan_vials(["BAD"])
+  _ = grade("BAD", 1, 0, 0)
+  plan_vials(["W1", "W2"])
+  pass_vials(numbered("GOOD", 3))
+  _ = grade("W1", critical, major, 0)
+  _ = grade("W2", 0, 0, 0)
+}
+
+test "a critical defect counts in the oldest data too, whatever its lot's plan or level" {
+  with_old_data(() => {
+    expect grade("LAX", 1, 0, 0).ends_with("verdict=rejected cause=critical")
+    expect ask("SUPPLIER CORE").contains("tightened run=0 ")
+
+    _ = grade("B1", 1, 0, 0)
+    report(["B3"], defects: 0)
+    expect ask("SUPPLIER BEST").ends_with("tightened run=0 accepted=1 rejected=3")
+  })
+}
+
+test "a critical defect tightens inspection even in a lot from before the latest spell" {
+  with_server(() => {
+    plan_vials(["OLD"])
+    tighten_and_recover()
+    _ = grade("OLD", 1, 0, 0)
+    expect ask("SUPPLIER ACME").ends_with("tightened run=0 accepted=5 rejected=3")
+  })
+}
+
+test "a lot that passes just as a critical defect is reported can't end tightened inspection" {
+  with_server(() => {
+    inspect_small(numbered("BAD", 2), defects: 1)
+    pass_vials(numbered("GOOD", 4))
+    plan_vials(["V0", "V1"])
+    first = each(0, 1)
+    replies = simulate(only: [], () => {
+      tasks.map(
+        [first, 1 - first],
+        i => ask("RESULT V{i} critical={i} major=0 minor=0", "scanner-{i}"),
+      )
+    })
+
+    expect replies.all(reply => reply.starts_with("OK"))
+    expect ask("SUPPLIER ACME").ends_with("tightened run=0 accepted=5 rejected=3")
+  })
+}

@@ -142,13 +142,28 @@ spec fn State.spells_since_plan(self, code: Code) -> Int {
   @saved_record(lot.supplier).standing.spell - lot.spell
 }
 
-// Tightening a supplier ages all of its lots, and nothing else makes a lot older or newer.
+// Tightening a supplier ages all of its lots. So does a critical defect in any of them, even if the
+// supplier is already tightened. Nothing else makes a lot older or newer.
 spec fn ages_with_its_supplier(code: Code, before: State, after: State) -> Bool {
-  sees_tightening = before.lots.row(code) is some(lot)
-    and before.saved_record(lot.supplier).standing.level is not :tightened
-    and after.saved_record(lot.supplier).standing.level is :tightened
-  spells_begun = if sees_tightening { 1 } else { 0 }
+  sees_spell_begin = before.lots.row(code) is some(lot)
+    and (tightens(lot.supplier, before, after) or finds_critical(lot.supplier, before, after))
+  spells_begun = if sees_spell_begin { 1 } else { 0 }
   after.spells_since_plan(code) == before.spells_since_plan(code) + spells_begun
+}
+
+spec fn tightens(supplier: Code, before: State, after: State) -> Bool {
+  before.saved_record(supplier).standing.level is not :tightened
+    and after.saved_record(supplier).standing.level is :tightened
+}
+
+spec fn finds_critical(supplier: Code, before: State, after: State) -> Bool {
+  any code: Code {
+    before.lots.row(code)?.defects is none
+      and after.lots.row(code) is some(lot)
+      and lot.supplier == supplier
+      and lot.defects is some(counts)
+      and counts.critical > 0
+  }
 }
 
 spec fn State.keeps_other_lots(self, before: State, code: Code) -> Bool {
@@ -212,7 +227,13 @@ pub fn State.report(edit self, code: Code, defects: Counts) -> Verdict fails Ref
     identical(self, old self)
   }
 
-  // A lot that has waited through a tightening eases no one's inspection, and lengthens no run.
+  // The first report of a critical defect tightens the lot's supplier, however old the lot is.
+  claim if planned is some(first) and first.defects is none and defects.critical > 0 {
+    standing = @saved_record(first.supplier).standing
+    standing.level is :tightened and standing.run == 0
+  }
+
+  // A lot that was waiting when a spell began eases no one's inspection, and lengthens no run.
   claim if (old self).spells_since_plan(code) > 0 {
     every supplier: Code {
       was = (old self).saved_record(supplier).standing

@@ -119,14 +119,22 @@ fn Dock.plan(edit self) {
   @waiting.push(WaitingLot { code, level: @model.level })
 }
 
+// A lot of one cap may have no defects.
+table counts_for(verdict: Verdict) -> Counts {
+  :accepted            => Counts { critical: 0, major: 0, minor: 0 }
+  :rejected(:critical) => Counts { critical: 1, major: 0, minor: 0 }
+  :rejected(:major)    => Counts { critical: 0, major: 1, minor: 0 }
+  :rejected(:total)    => Counts { critical: 0, major: 0, minor: 1 }
+}
+
 fn Dock.report(edit self, at: Int, verdict: Verdict) {
   lot = @waiting.remove(at)
-  _ = @state.report(lot.code, Counts.single(if verdict is :accepted { 0 } else { 1 }))
+  expect @state.report(lot.code, counts_for(verdict)) == verdict
   if lot.predates_spell and verdict is :accepted { return }
 
   was_tightened = @model.level is :tightened
   @model.add(lot.level, verdict)
-  if @model.level is :tightened and not was_tightened {
+  if verdict is :rejected(:critical) or (@model.level is :tightened and not was_tightened) {
     for edit other in @waiting { other.predates_spell = true }
   }
 }

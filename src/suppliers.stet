@@ -42,9 +42,17 @@ pub fn Record.after(self, outcome: Outcome) -> Record {
 pub fn Standing.after(self, outcome: Outcome) -> Standing {
   claim if outcome.verdict is :accepted { result.level.strictness <= @level.strictness }
   claim if outcome.verdict is :rejected(_) { result.level is not :reduced }
+  claim if outcome.verdict is :rejected(:critical) {
+    result.level is :tightened and result.run == 0 and result.spell == @spell + 1
+  }
 
   match outcome.verdict {
-    :rejected(_) => @after_rejection()
+    :rejected(:critical) => Standing {
+      level: :tightened,
+      follows_rejection: true,
+      spell: @spell + 1,
+    }
+    :rejected(:major | :total) => @after_rejection()
 
     // The lot was planned before inspection got stricter, so passing says too little to count.
     :accepted if outcome.level.strictness < @level.strictness => self
@@ -125,7 +133,9 @@ spec fn History.after(self, outcome: Outcome) -> History {
 
   verdicts = @verdicts + [outcome.verdict]
   at_this_level = verdicts.size - @level_began
+  is_critical = outcome.verdict is :rejected(:critical)
   level: Level = match @level {
+    _ if is_critical => :tightened
     :normal if outcome.verdict is :rejected(_) and @has_rejection_in_last(4) => :tightened
     :tightened if at_this_level >= 5 and ends_in_good_run(verdicts, 5) => :normal
     :normal if at_this_level >= 10 and ends_in_good_run(verdicts, 10) => :reduced
@@ -133,11 +143,12 @@ spec fn History.after(self, outcome: Outcome) -> History {
     else => @level
   }
 
+  begins_spell = is_critical or (level != @level and level is :tightened)
   History {
     level,
     verdicts,
     level_began: if level == @level { @level_began } else { verdicts.size },
-    times_tightened: @times_tightened + if level != @level and level is :tightened { 1 } else { 0 },
+    times_tightened: @times_tightened + if begins_spell { 1 } else { 0 },
   }
 }
 

@@ -12,6 +12,7 @@ pub fn Model.add(edit self, planned_at: Level, verdict: Verdict) {
   @verdicts.push(verdict)
 
   level: Level = match @level {
+    _ if verdict is :rejected(:critical) => :tightened
     _ if @verdicts.last_items(5).count(each => each is :rejected(_)) >= 2 => :tightened
     :reduced if verdict is :rejected(_) => :normal
     :tightened if @has_run_of(5) => :normal
