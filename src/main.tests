@@ -754,6 +754,9 @@ test "a critical defect takes a supplier from reduced inspection straight to tig
     power_loss()
     start([])
     expect ask("SUPPLIER ACME").ends_with("tightened run=0 accepted=10 rejected=1")
+    expect ask("LOT V1")
+      == "OK LOT V1 supplier=ACME item=VIAL cartons=400 inspection=reduced"
+        + " critical=1 major=0 minor=0 verdict=rejected cause=critical"
   })
 }
 
@@ -821,5 +824,32 @@ test "a lot that passes just as a critical defect is reported can't end tightene
 
     expect replies.all(reply => reply.starts_with("OK"))
     expect ask("SUPPLIER ACME").ends_with("tightened run=0 accepted=5 rejected=3")
+  })
+}
+
+test "a lot can be looked up before and after its result" {
+  heading = "OK LOT V1 supplier=ACME item=VIAL cartons=400 inspection=normal"
+  with_server(() => {
+    plan_vials(["V1"])
+    expect ask("LOT V1") == "{heading} verdict=open"
+    expect ask("LOT V2") == "ERR LOT V2 unknown_lot"
+    expect ask("LOT V1 1") == "ERR LOT V1 bad_request"
+
+    _ = grade("V1", 0, 1, 4)
+    expect grade("V1", 1, 0, 0) == "ERR RESULT V1 different_result"
+    expect ask("lot v1") == "{heading} critical=0 major=1 minor=4 verdict=accepted"
+    expect ask("SUPPLIER ACME").ends_with("normal run=1 accepted=1 rejected=0")
+  })
+}
+
+test "a lot is shown as open while its result is still being saved" {
+  with_server(() => {
+    plan_vials(["V1"])
+    set_disk_fault(:slow(2s))
+    expect write_bytes("scanner", "RESULT V1 0", 500ms).bytes().is_empty()
+    expect ask("LOT V1", "other").ends_with("verdict=open")
+
+    expect ask("").starts_with("OK RESULT V1")
+    expect ask("LOT V1", "other").ends_with("verdict=accepted")
   })
 }

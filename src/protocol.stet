@@ -12,12 +12,12 @@ pub const max_datagram_size = 1200
 // A pick takes at most 10 bytes with its space, so a page fits in a datagram.
 const picks_per_page = 100
 
-pub type Verb = plan | picks | result | supplier
+pub type Verb = plan | picks | result | lot | supplier
 
 // A request's first two words. Its reply repeats them, because replies can come late or twice.
 pub data Heading { verb: Verb, subject: Code }
 
-pub type Command = plan(Delivery) | picks(page: Int) | result(Report) | supplier
+pub type Command = plan(Delivery) | picks(page: Int) | result(Report) | lot | supplier
 
 // A result in the form that it was sent in, which is also the form of its reply.
 pub type Report = single(Defects) | graded(Counts)
@@ -52,6 +52,7 @@ fn parse_command(verb: Verb, arguments: [Str]) -> Command? {
     (:picks, [page]) => :picks(try page.parse_digits(10))
     (:result, [defects]) => :result(:single(try parse_defects(defects)))
     (:result, [_, _, _]) => :result(:graded(try parse_counts(arguments)))
+    (:lot, []) => :lot
     (:supplier, []) => :supplier
     else => none
   }
@@ -159,6 +160,27 @@ pub fn verdict_text(report: Report, verdict: Verdict) -> Text {
     (:single(defects), :rejected(_)) => "defects={defects} verdict=rejected"
     (:graded(counts), _) => graded_text(counts, verdict)
   }
+}
+
+pub fn lot_text(lot: Lot) -> Text {
+  claim result.starts_with(
+    "supplier={lot.supplier} item={lot.item} cartons={lot.layout.cartons}"
+      + " inspection={lot.level.name} "
+  )
+  claim if lot.defects is some(counts) {
+    ends_with_grades(result, counts, lot.plan.verdict(counts))
+  } else {
+    result.ends_with(" verdict=open")
+  }
+
+  outcome = if lot.defects is some(counts) {
+    graded_text(counts, lot.plan.verdict(counts))
+  } else {
+    "verdict=open"
+  }
+
+  "supplier={lot.supplier} item={lot.item} cartons={lot.layout.cartons}"
+    + " inspection={lot.level.name} {outcome}"
 }
 
 fn graded_text(counts: Counts, verdict: Verdict) -> Text {

@@ -6,4 +6,4 @@ pub type Refusal =
   | different_delivery  // The lot already has a plan, which was made for other details.
   | unknown_lot         // The lot hasn't been given a plan.
   | no_such_page        // The lot's picks don't have that page.
-  | different_result    // The lot was already judged, on another count of defects.
+  | different_result    // The lot was already judged, on other counts of defects.

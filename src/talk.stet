@@ -98,9 +98,16 @@ fn run(subject: Code, command: Command, tables: Tables) -> Text {
     any State.report(_, _, _) returned verdict { shows_verdict(result, report, verdict) }
   }
 
+  claim if succeeds and command is :lot {
+    any State.lot(_, code) returned lot { code == subject and shows_lot(result, lot) }
+  }
+
   claim if succeeds and command is :supplier {
     any State.record(_, code) returned record { code == subject and shows_record(result, record) }
   }
+
+  // Looking something up changes nothing.
+  claim if command is :picks(_) | :lot | :supplier { saved_state.Database.change never called }
 
   // A request only fails in its call to the store, or for a page that the lot doesn't have.
   claim if fails {
@@ -127,6 +134,7 @@ fn run(subject: Code, command: Command, tables: Tables) -> Text {
         database.change(rules.no_caller(), (state, _) => state.report(subject, report.counts()))
       protocol.verdict_text(report, verdict)
     }
+    :lot => protocol.lot_text(store.read_state(database.state(), state => state.lot(subject)))
     :supplier => protocol.record_text(database.state().record(subject))
   }
 }
@@ -144,5 +152,7 @@ spec fn shows_picks(text: Text, lot: Lot, page: Int) -> Bool {
 spec fn shows_verdict(text: Text, report: Report, verdict: Verdict) -> Bool {
   text == protocol.verdict_text(report, verdict)
 }
+
+spec fn shows_lot(text: Text, lot: Lot) -> Bool { text == protocol.lot_text(lot) }
 
 spec fn shows_record(text: Text, record: Record) -> Bool { text == protocol.record_text(record) }
