@@ -82,12 +82,15 @@ test "two lots of the same size get different picks" {
   })
 }
 
+fn restart_with(file: Str) {
+  send_sigterm()
+  write_file("tables.json", file)
+  start([])
+}
+
 // Restarts the server with tables in which a lot of 200 bottles gets an easier plan.
 fn ease_the_tables() {
-  eased = example.file.replace(`"sample": 50, "accept": 1`, `"sample": 40, "accept": 2`)
-  send_sigterm()
-  write_file("tables.json", eased)
-  start([])
+  restart_with(example.file.replace(`"sample": 50, "accept": 1`, `"sample": 40, "accept": 2`))
 }
 
 test "new tables apply only to new lots" {
@@ -851,5 +854,51 @@ test "a lot is shown as open while its result is still being saved" {
 
     expect ask("").starts_with("OK RESULT V1")
     expect ask("LOT V1", "other").ends_with("verdict=accepted")
+  })
+}
+
+test "a lot keeps its first accept_total, which in ungraded data is its accept" {
+  with_data(ungraded_data, () => {
+    restart_with(
+      example.file.replace(`"BOTTLE": {"table": "containers"`, `"BOTTLE": {"table": "vials"`)
+    )
+    expect ask("LOT O1")
+      == "OK LOT O1 supplier=ACME item=BOTTLE cartons=400 inspection=normal"
+        + " critical=0 major=1 minor=0 verdict=accepted"
+    expect grade("O2", 0, 0, 2).ends_with("verdict=rejected cause=total")
+    first = ask("PLAN N1 ACME BOTTLE 400")
+    expect first.contains(" accept_total=5 ")
+
+    restart_with(example.file)
+    expect ask("PLAN N1 ACME BOTTLE 400") == first
+    expect grade("N1", 0, 0, 5).ends_with("verdict=accepted")
+    expect ask("LOT O2").ends_with("critical=0 major=0 minor=2 verdict=rejected cause=total")
+  })
+}
+
+test "a count in ungraded data is that many major defects, and 0 isn't taken for no result" {
+  with_data(ungraded_data, () => {
+    expect ask("LOT B2").ends_with("major={Int.max_value()} minor=0 verdict=rejected cause=major")
+    expect ask("LOT B3").ends_with("tightened critical=0 major=0 minor=0 verdict=accepted")
+    expect ask("LOT B4").ends_with("tightened verdict=open")
+    expect grade("O1", 0, 1, 0).ends_with("verdict=accepted")
+    expect grade("O1", 0, 0, 1) == "ERR RESULT O1 different_result"
+  })
+}
+
+test "whatever fails, a critical defect and its supplier's tightening are saved together" {
+  request = "RESULT V1 critical=1 major=2 minor=3"
+  outcome = "critical=1 major=2 minor=3 verdict=rejected cause=critical"
+  with_server(() => {
+    plan_vials(["V1"])
+    reply = simulate(() => ask(request, "first sender"))
+    power_loss()
+    start([])
+
+    is_saved = ask("LOT V1").ends_with(outcome)
+    if reply.starts_with("OK") { expect is_saved }
+    expect ask("SUPPLIER ACME").contains("tightened") == is_saved
+    expect ask(request) == "OK RESULT V1 {outcome}"
+    expect ask("SUPPLIER ACME").ends_with("tightened run=0 accepted=0 rejected=1")
   })
 }

@@ -52,6 +52,8 @@ fn main() {
   last_page = ask("PICKS WIDE 100")
   if last_page.count(":") != 100 { panic("the last page isn't full") }
   check_reply("RESULT WIDE 1", "verdict=rejected")
+  most = "critical={Int.max_value()} major={Int.max_value()} minor={Int.max_value()}"
+  check_reply("RESULT TALL {most}", "{most} verdict=rejected cause=critical")
 
   // Each of 500 lots is sent by two scanners at about the same time.
   _ = tasks.map_index(1000, max_tasks: 50, i => {
@@ -63,5 +65,6 @@ fn main() {
   second = start_server()
   check_reply("SUPPLIER ACME", "reduced run=490 accepted=500 rejected=0")
   check_reply("PICKS WIDE 100", last_page)
+  check_reply("LOT TALL", "{most} verdict=rejected cause=critical")
   if exec.stop(second, :term, 10s) is not :exited(0) { panic("the server didn't stop cleanly") }
 }
