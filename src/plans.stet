@@ -84,3 +84,9 @@ pub proof fn worse_counts_are_still_rejected(plan: Plan, counts: Counts, worse: 
 
   claim if plan.verdict(counts) is :rejected(_) { plan.verdict(worse) is :rejected(_) }
 }
+
+// ## Proof that `accept_total` makes no difference to a dock that sends single counts
+
+pub proof fn single_count_is_judged_by_accept(plan: Plan, defects: Defects) {
+  claim (plan.verdict(Counts.single(defects)) is :accepted) == (defects <= plan.accept)
+}

@@ -158,6 +158,7 @@ pub proof fn stricter_is_never_easier(
   require tables.prescribes(item, cartons, higher, strict)
 
   claim is_as_strict(strict, lax)
+  claim (strict.accept_total + 1) * lax.sample <= (lax.accept_total + 1) * strict.sample
 
   spec rows = tables.rows_for(item)
   if rows.find_where(row => cartons <= row.up_to) is some(at) {
@@ -165,14 +166,8 @@ pub proof fn stricter_is_never_easier(
     spec smallest = smallest_lot(rows, at)
     prove lax == row.plan(lower).for_lot(cartons)
     prove strict == row.plan(higher).for_lot(cartons)
-    prove row.has_levels_in_order(smallest)
-    order_holds_for_larger_lots(row.tightened, row.normal, smallest, cartons)
-    order_holds_for_larger_lots(row.normal, row.reduced, smallest, cartons)
-    order_is_transitive(
-      row.tightened.for_lot(cartons),
-      row.normal.for_lot(cartons),
-      row.reduced.for_lot(cartons),
-    )
+    levels_stay_in_order(row, smallest, cartons)
+    levels_stay_in_order(row.by_totals(), smallest, cartons)
   }
 }
 
@@ -189,6 +184,29 @@ pub proof fn tightened_catches_all_that_normal_does(
 
   claim tightened.sample >= normal.sample
   claim if normal.verdict(counts) is :rejected(_) { tightened.verdict(counts) is :rejected(_) }
+
+  spec rows = tables.rows_for(item)
+  if rows.find_where(row => cartons <= row.up_to) is some(at) {
+    prove normal == rows[at].normal.for_lot(cartons)
+    prove tightened == rows[at].tightened.for_lot(cartons)
+    prove rows[at].fault(smallest_lot(rows, at)) is none
+  }
+
+  prove tightened.accept <= normal.accept and tightened.accept_total <= normal.accept_total
+}
+
+proof fn levels_stay_in_order(row: Row, smallest: Cartons, cartons: Cartons) {
+  require smallest <= cartons and row.fault(smallest) is none
+
+  spec reduced = row.reduced.for_lot(cartons)
+  spec normal = row.normal.for_lot(cartons)
+  spec tightened = row.tightened.for_lot(cartons)
+  claim is_as_strict(tightened, normal) and is_as_strict(normal, reduced)
+  claim is_as_strict(tightened, reduced)
+
+  order_holds_for_larger_lots(row.tightened, row.normal, smallest, cartons)
+  order_holds_for_larger_lots(row.normal, row.reduced, smallest, cartons)
+  order_is_transitive(tightened, normal, reduced)
 }
 
 proof fn order_holds_for_larger_lots(strict: Plan, lax: Plan, smallest: Cartons, cartons: Cartons) {
