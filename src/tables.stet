@@ -204,8 +204,11 @@ proof fn levels_stay_in_order(row: Row, smallest: Cartons, cartons: Cartons) {
   claim is_as_strict(tightened, normal) and is_as_strict(normal, reduced)
   claim is_as_strict(tightened, reduced)
 
+  // Each level is as strict as the one below it.
   order_holds_for_larger_lots(row.tightened, row.normal, smallest, cartons)
   order_holds_for_larger_lots(row.normal, row.reduced, smallest, cartons)
+
+  // So tightened is as strict as reduced.
   order_is_transitive(tightened, normal, reduced)
 }
 
