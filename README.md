@@ -1,6 +1,6 @@
 # How Many to Inspect
 
-A UDP server that tells a receiving dock how many cartons to sample, and which. It judges each lot by the defects found, and tightens or eases inspection as each supplier's record changes.
+A UDP server that tells a receiving dock how many cartons to sample, and which. It judges each lot by the critical, major and minor defects found, and tightens or eases inspection as each supplier's record changes.
 
 ## Running it
 
@@ -19,22 +19,38 @@ Then play a scanner, in bash:
     OK RESULT R1001 defects=0 verdict=accepted
     $ ask SUPPLIER ACME
     OK SUPPLIER ACME inspection=normal run=1 accepted=1 rejected=0
+    $ ask PLAN R1002 ACME VIAL 400
+    OK PLAN R1002 inspection=normal sample=50 accept=1 accept_total=5 pallets=8 per_pallet=50 pages=1
+    $ ask RESULT R1002 critical=0 major=1 minor=5
+    OK RESULT R1002 critical=0 major=1 minor=5 verdict=rejected cause=total
+    $ ask LOT R1002
+    OK LOT R1002 supplier=ACME item=VIAL cartons=400 inspection=normal critical=0 major=1 minor=5 verdict=rejected cause=total
 
 Picks are random, so yours will differ. **Keep the port on a trusted network.** There's no sign-in, and a reply can be much larger than its request.
 
 **After the first start, set `DATA_THERE=1`** in the server's environment. Otherwise a wrong or unmounted `--data` starts it with no lots, and with every supplier on normal inspection.
 
-Data from a version that didn't save spells of tightened inspection opens as it is, and its waiting lots count as before until their supplier is next tightened. Once this version has tightened any supplier, the older one refuses the data.
+An earlier version's data opens as it is. Its counts are read as major defects, and each lot's `accept_total` is its `accept`. If that version didn't save spells of tightened inspection, its waiting lots count as before until their supplier's next spell begins. **Take a backup before you upgrade,** since a version that didn't grade defects refuses the data once this one has saved a plan or a result.
 
 ## The protocol
 A request is one datagram of words, at most 1,200 bytes, and so is its reply. **Any request is safe to repeat,** so a scanner that hears nothing just sends it again. A reply repeats its request's first two words, so that a late one can be recognized.
 
 | Request | What it does |
 |-|-|
-| `PLAN lot supplier item cartons [per-pallet]` | Gives the lot its plan. `lot` is the dock's own receiving code, which is never reused. Send `per-pallet` if the lot isn't stacked as the tables say. |
+| `PLAN lot supplier item cartons [per-pallet]` | Gives the lot its plan. `lot` is the dock's own receiving code, which is never reused. Send `per-pallet` if the lot isn't stacked as the tables say. The reply has `accept_total` only if that's larger than `accept`. |
 | `PICKS lot page` | Lists the cartons to open as `pallet:carton`, 100 to a page. All three count from 1, and only the last pallet may be partly filled. |
-| `RESULT lot defects` | Gives the verdict: `accepted` for at most `accept` defects, and otherwise `rejected`. |
+| `RESULT lot critical=N major=N minor=N` | Gives the verdict, and the cause of a rejection. All three counts are needed, once each, in any order. |
+| `RESULT lot defects` | Reports that many major defects and no others. Its reply has no cause. |
+| `LOT lot` | Shows the lot's details and its own level, and then `verdict=open` or the result that stands. |
 | `SUPPLIER supplier` | Shows its level, its current run of accepted lots, and its totals. |
+
+A lot is accepted unless one of these causes applies, and the first that does is given:
+
+| Cause | The lot has |
+|-|-|
+| `critical` | any critical defect, whatever its plan |
+| `major` | more major defects than `accept` |
+| `total` | more major and minor defects together than `accept_total` |
 
 Names are 1 to 40 ASCII letters, digits or `-_./`, and case is ignored. A lot has 1 to 1,000,000 cartons. A datagram that's too long, or doesn't begin with one of these verbs and a name, gets no reply. Other errors look like `ERR PLAN R1001 unknown_item`:
 
@@ -43,15 +59,17 @@ Names are 1 to 40 ASCII letters, digits or `-_./`, and case is ignored. A lot ha
 | `bad_request` | An argument is missing, extra, malformed or out of range. |
 | `unknown_item`, `lot_too_large` | The tables have no plan for this lot. |
 | `unknown_lot`, `no_such_page` | The lot hasn't been given a plan, or hasn't that page. |
-| `different_delivery`, `different_result` | The lot was first sent with other details, or another count, and those stand. |
+| `different_delivery`, `different_result` | The lot was first sent with other details, or other counts, and those stand. The same three counts in either form are a repeat. |
 | `try_again` | The disk or the store failed. This is the only error after which the request may have been saved. |
 
 ## The tables
-[tables.json](tables.json) is an example, for the department to replace with its own. It gives each item a table and its usual cartons per pallet. A lot uses the first row whose `up_to` is at least its size, and the row has a `sample` (at most 10,000) and an `accept` for each level. A lot that's smaller than its sample is inspected in full, with the same `accept`.
+[tables.json](tables.json) is an example, for the department to replace with its own. It gives each item a table and its usual cartons per pallet. A lot uses the first row whose `up_to` is at least its size, and the row has a `sample` (at most 10,000) and an `accept` for each level. A plan may also list an `accept_total`, which otherwise equals its `accept`. A lot that's smaller than its sample is inspected in full, with the same `accept` and `accept_total`.
 
 The file is read at startup. It's refused unless every plan's `accept` is less than its `sample`, as they're listed. It's refused if a stricter level has an easier plan: one with a smaller sample, or that takes more defects per carton to fail. That goes for every lot size in a row, including those that are inspected in full. The first row starts at one carton, so there a stricter level can't have a larger `accept`.
 
-It's also refused if any row's tightened `accept` is larger than its normal one. After the first row, reduced may have a smaller `accept` than normal, which allows a lot to fail on reduced that would always pass on normal. The example's largest containers have reduced at 80/4 (`sample`/`accept`) and normal at 200/5, so a lot with five defects in all can be rejected on reduced, and never on normal. The same goes for tightened, where its `accept` is larger than reduced's.
+It's also refused if any row's tightened `accept` is larger than its normal one. After the first row, reduced may have a smaller `accept` than normal, which allows a lot to fail on reduced that would always pass on normal. The example's largest containers have reduced at 80/4 (`sample`/`accept`) and normal at 200/5, so a lot whose only defects are five major ones can be rejected on reduced, and never on normal. The same goes for tightened, where its `accept` is larger than reduced's.
+
+An `accept_total` can't be less than its `accept`, and each row has to pass all of those checks again with each `accept_total` in place of its `accept`.
 
 On a refused file, the server exits with 2. If it's for a row's plans, the message says why, and gives the row's table and `up_to`, or one of its lines.
 
@@ -63,17 +81,18 @@ A new supplier starts on normal inspection.
 | normal | tightened | 2 rejected lots within 5 |
 | tightened | normal | 5 accepted in a row |
 | normal | reduced | 10 accepted in a row |
-| reduced | normal | 1 rejected |
+| reduced | normal | 1 rejected, with no critical defect |
+| any | tightened | 1 lot with a critical defect |
 
-A rejected lot always counts. An accepted one adds only to the totals if it was planned before its supplier last moved onto tightened inspection, or at an easier level than the supplier is now on.
+A spell of tightened inspection begins when a supplier moves onto it, and at each lot with a critical defect, even if the supplier is already tightened. A rejected lot always counts. An accepted one adds only to the totals if it was planned before its supplier's latest spell began, or at an easier level than the supplier is now on.
 
 ## What's proved, and what's tested
 These are proved of the calls that finish, assuming that the store library works as it says.
 
 **Plans**
-- A new lot gets a plan exactly when its item's table has a row for its size. Its `sample` and `accept` are that row's, at the level in its supplier's saved record, with the sample cut down to the lot's size.
-- With any tables that pass the checks at startup, a stricter level never opens fewer of a lot's cartons, or takes more defects per carton to fail it. Tightened also fails on every count of defects that normal fails on. That isn't so of normal and reduced (see The tables).
-- In those tables, every plan as it's listed fails a lot that has a defect in each carton of its sample. A lot that's smaller than the sample may still pass with one in every carton, since it keeps the listed `accept`.
+- A new lot gets a plan exactly when its item's table has a row for its size. Its `sample`, `accept` and `accept_total` are that row's, at the level in its supplier's saved record, with the sample cut down to the lot's size.
+- With any tables that pass the checks at startup, a stricter level never opens fewer of a lot's cartons, or takes more defects per carton to exceed `accept` or `accept_total`. Tightened also rejects every three counts that normal rejects. That isn't so of normal and reduced (see The tables).
+- In those tables, every plan as it's listed fails a lot that has a defect, of any grade, in each carton of its sample. A lot that's smaller than the sample may still pass with one in every carton, since it keeps the listed `accept` and `accept_total`.
 - Asking again with the same details gives the first plan and picks. Other details are refused, except that a repeat may leave out `per-pallet`.
 
 **Picks**
@@ -81,17 +100,21 @@ These are proved of the calls that finish, assuming that the store library works
 - The pages from 1 to the plan's `pages` together spell out each pick exactly once, as `pallet:carton`. Any other page is refused.
 
 **Results**
-- A planned lot's first result is always taken, and its verdict comes from that lot's own `accept`. A repeat gets the same verdict, another count is refused, and neither changes anything.
+- A planned lot's first result is always taken, and its verdict and cause follow the table of causes, by that lot's own plan. A repeat gets the same verdict, any other three counts are refused, and neither changes anything.
+- A lot with a critical defect is never accepted. Counting more defects, or grading any as more serious, never turns a rejection into an acceptance.
+- A single count is taken as major defects, and is accepted exactly when it's at most `accept`.
 - A first result adds one to the right total of the lot's supplier, and moves that supplier's saved standing by the switching rule. No other supplier is affected.
-- A lot is only planned or judged by a request that names it, with that request's details. Every other lot is left alone.
+- A lot is only planned or judged by a request that names it, with that request's details. Every other lot is left alone. `LOT`, `PICKS` and `SUPPLIER` change nothing.
 
 **Replies**
 - Every well-formed request is run as it was sent. It only gets an error if its call to the store fails or refuses it, or for a page that isn't there.
-- An `OK` reply is made from that request's own lot, verdict or record. It spells out that lot's level, `sample`, `accept` and `pages`, or its verdict.
+- An `OK` reply is made from that request's own lot, verdict or record. It spells out that lot's level, `sample`, `accept`, any larger `accept_total` and `pages`, or its verdict, with the counts and any cause if the result was sent by grade.
+- The reply to `LOT` spells out the saved lot's details and level, and then that it's open, or else its counts, verdict and any cause.
 
 **Switching**
 - The level moves exactly when the table under Switching says, counting the lots that NOTES.md says count. This is proved for a new supplier, and from any history to the one with one more result.
-- Once a supplier moves onto tightened inspection, no lot that it had before then can ease anyone's inspection or lengthen a run, whatever is saved in between. A spell that began before spells were saved isn't covered.
+- The first report of a critical defect leaves the lot's supplier on tightened inspection, with a run of 0.
+- Once a supplier moves onto tightened inspection, or has such a report, no lot that it had before then can ease anyone's inspection or lengthen a run, whatever is saved in between. A spell that began before spells were saved isn't covered.
 
 **Every save** is proved to keep these rules, and is also checked against them as the server runs:
 - A saved lot's plan, picks and spell never change, nor does its result once it has one.
@@ -100,7 +123,7 @@ These are proved of the calls that finish, assuming that the store library works
 
 The proofs begin with a parsed request, and end with the text of its reply. The rest is only tested:
 - Reading the tables' file and the requests, and sending each reply to its scanner.
-- That sound tables aren't refused, that a refusal leads to its row, and that an earlier version's data opens and counts as it should.
+- That sound tables aren't refused, that a refusal leads to its row, that a missing `accept_total` equals `accept`, and that an earlier version's data opens and counts as it should.
 - The rest of a reply's wording. That includes printing the right stacking and totals, giving the right reason for a refusal, and fitting in a datagram.
 - That every carton is equally likely to be picked, that no pattern of bad cartons is missed more often than by chance, and that each lot gets a fresh draw.
 - Scanners that act at once, that nothing is told before it's saved, and that it then outlasts a crash, a power cut or a full disk.
