@@ -902,3 +902,32 @@ test "whatever fails, a critical defect and its supplier's tightening are saved 
     expect ask("SUPPLIER ACME").ends_with("tightened run=0 accepted=0 rejected=1")
   })
 }
+
+// ## Change notices
+
+fn inspect_new(supplier: Str, lot: Str, defects: Int) -> Text {
+  expect ask("PLAN {lot} {supplier} BOTTLE 400").starts_with("OK")
+  ask("RESULT {lot} {defects}")
+}
+
+fn pass_new(supplier: Str, lots: [Text]) {
+  for lot in lots { expect inspect_new(supplier, lot, 0).ends_with("accepted") }
+}
+
+fn reject_new(supplier: Str, lot: Str) {
+  expect inspect_new(supplier, lot, 2).ends_with("rejected")
+}
+
+// A data folder in the third layout (saved/0003), from the last server that took no notices.
+// - ACME's A1 to A11 all passed.
+// - BEST's B1 was rejected, and then B2 and B3 passed.
+const pre_notice_data = embed "../test/pre-notice-data/"
+
+test "data from before notices opens, with each supplier's run and latest rejection" {
+  with_data(pre_notice_data, () => {
+    expect ask("SUPPLIER ACME").ends_with("reduced run=1 accepted=11 rejected=0")
+    pass_new("BEST", ["B4"])
+    reject_new("BEST", "B5")
+    expect ask("SUPPLIER BEST").ends_with("tightened run=0 accepted=3 rejected=2")
+  })
+}
