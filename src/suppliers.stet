@@ -11,9 +11,10 @@ pub type Spell = Size
 
 pub data Standing {
   level: Level = :normal,
-  run: Size = 0,                    // lots accepted since the last rejection or change of level
-  follows_rejection: Bool = false,  // whether it was a rejection that began the run
+  run: Size = 0,                    // lots accepted since a rejection, notice or change of level
+  follows_rejection: Bool = false,  // whether a rejection began the run, leaving notices aside
   spell: Spell = 0,                 // the latest to begin, whether or not it has ended
+  before_notice: Size = 0,          // lots accepted between that rejection and the latest notice
 }
 
 pub data Record { standing: Standing = Standing {}, accepted: Size = 0, rejected: Size = 0 }
@@ -62,7 +63,7 @@ pub fn Standing.after(self, outcome: Outcome) -> Standing {
 }
 
 fn Standing.after_rejection(self) -> Standing {
-  is_second = @follows_rejection and @run + 2 <= rejection_window
+  is_second = @follows_rejection and @before_notice + @run + 2 <= rejection_window
   level: Level = if is_second or @level is :tightened { :tightened } else { :normal }
   begins_spell = level is :tightened and @level is not :tightened
   Standing { level, follows_rejection: true, spell: if begins_spell { @spell + 1 } else { @spell } }
@@ -74,6 +75,17 @@ fn Standing.after_acceptance(self) -> Standing {
     :tightened if run >= run_to_normal => Standing { level: :normal, spell: @spell }
     :normal if run >= run_to_reduced => Standing { level: :reduced, spell: @spell }
     else => Standing { ..self, run }
+  }
+}
+
+// A notice takes away what a supplier has earned, but not what stands against it. So it doesn't end
+// tightened inspection, or move the last rejection any nearer or further.
+pub fn Standing.after_notice(self) -> Standing {
+  Standing {
+    ..self,
+    level: if @level is :tightened { :tightened } else { :normal },
+    run: 0,
+    before_notice: if @follows_rejection { @before_notice + @run } else { 0 },
   }
 }
 

@@ -1,9 +1,15 @@
 import ./switching_model { Model, RunLength }
 
 // Each character is a lot, planned at the level then in force: '.' is accepted and 'X' rejected.
+// An 'N' is a change notice.
 fn standing_after(lots: Str) -> Standing {
   var standing = Standing {}
   for mark in lots.bytes {
+    if mark == 'N' {
+      standing = standing.after_notice()
+      continue
+    }
+
     verdict: Verdict = if mark == 'X' { :rejected(:major) } else { :accepted }
     standing = standing.after(Outcome { level: standing.level, spell: standing.spell, verdict })
   }
@@ -34,15 +40,39 @@ test "a lot from an easier level counts against a supplier, but not for it" {
   expect tightened.after(Outcome { level: :normal, spell: 1, verdict: :rejected(:major) }).run == 0
 }
 
+test "after a notice, reduced inspection takes ten more accepted lots" {
+  lead_in = each("", ".........", "............", "X......", "XX.....", "..........N.........")
+  expect standing_after(lead_in + "N" + ".".repeat(each(0, 9))).level == :normal
+  expect standing_after(lead_in + "N" + ".".repeat(10)).level == :reduced
+}
+
+test "a notice doesn't end tightened inspection, but begins its five lots again" {
+  expect standing_after(each("XXN", "XX....N", "XX....N....")).level == :tightened
+  expect standing_after("XX....N.....").level == :normal
+}
+
+test "notices neither part two rejections within five lots, nor bring two others together" {
+  expect standing_after(each("XNX", "X...NX", "XN...X", "X.N.N.NX", "X....NXNX")).level
+    == :tightened
+  expect standing_after(each("NX", "X....NX", "XN....X", "X..N..X", "X.N.N.N.NX")).level == :normal
+}
+
 test "the standing agrees with a look back at the whole history" (
-  runs: List<(Level, Verdict, RunLength)>,
+  runs: List<(Level, Verdict, RunLength, Bool)>,
 ) {
   var standing = Standing {}, model = Model {}
-  for (level, verdict, length) in runs {
+  for (level, verdict, length, ends_in_notice) in runs {
     for _ in 0..length {
       standing = standing.after(Outcome { level, spell: standing.spell, verdict })
       model.add(level, verdict)
       expect standing.level == model.level
     }
+
+    if ends_in_notice {
+      standing = standing.after_notice()
+      model.add_notice()
+    }
+
+    expect (standing.level, standing.run) == (model.level, model.run())
   }
 }

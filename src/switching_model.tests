@@ -24,6 +24,12 @@ pub fn Model.add(edit self, planned_at: Level, verdict: Verdict) {
   @level = level
 }
 
+// The supplier starts its level afresh, but only accepted lots can end tightened inspection.
+pub fn Model.add_notice(edit self) {
+  if @level is :reduced { @level = :normal }
+  @level_began = @verdicts.size
+}
+
 fn Model.has_run_of(self, lots: Size) -> Bool {
   @verdicts[@level_began..].last_items(lots).count(verdict => verdict is :accepted) == lots
 }
