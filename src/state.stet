@@ -11,7 +11,11 @@ import ./units { Code }
 pub type State {
   lots: store.Table<Code, Lot, store.OnDisk> = store.Table(),  // on disk, since none is removed
   suppliers: store.Table<Code, Record> = store.Table(),
+  notices: store.Table<(Code, Code), Entered, store.OnDisk> = store.Table(),  // by supplier, number
 }
+
+// All that's kept of a change notice is that it was entered.
+data Entered {}
 
 pub State is store.Tables
 
@@ -34,9 +38,15 @@ pub State is saved_state.Stored {
       tx.keeps_rule("a supplier's totals count its verdicts", totals_add_up(before, after))
     proved require keeps_totals
 
-    keeps_standings =
-      tx.keeps_rule("a standing follows the results", standings_follow_results(before, after))
+    keeps_standings = tx.keeps_rule(
+      "a standing follows the results and notices",
+      standings_follow_events(before, after),
+    )
     proved require keeps_standings
+
+    notices_are_kept = after.notices.all_changes(before.notices, (_, earlier, _) => earlier is none)
+    keeps_notices = tx.keeps_rule("a notice is never forgotten", notices_are_kept)
+    proved require keeps_notices
 
     // These are only proved, since a check would count each pallet's picks, or read every lot.
     if not tx.skips_proof {
@@ -92,8 +102,9 @@ fn totals_add_up(before: State, after: State) -> Bool {
     )
 }
 
-// Each result moves its supplier's standing by the switching rule, and nothing else moves one.
-fn standings_follow_results(before: State, after: State) -> Bool {
+// Each result moves its supplier's standing by the switching rule, each new notice starts it over,
+// and nothing else moves one.
+fn standings_follow_events(before: State, after: State) -> Bool {
   results_move_standings = after.lots.all_changes(before.lots, (_, _, later) => {
     lot = later else return true
     verdict = verdict_of(lot) else return true
@@ -101,10 +112,25 @@ fn standings_follow_results(before: State, after: State) -> Bool {
     after.record(lot.supplier).standing == before.record(lot.supplier).standing.after(outcome)
   })
 
-  results_move_standings and after.suppliers.all_changes(before.suppliers, (supplier, _, _) => {
+  notices_move_standings = after.notices.all_changes(before.notices, ((supplier, _), _, later) => {
+    later is none
+      or after.record(supplier).standing == before.record(supplier).standing.after_notice()
+  })
+
+  moves_have_causes = after.suppliers.all_changes(before.suppliers, (supplier, _, _) => {
     earlier = before.record(supplier)
     later = after.record(supplier)
-    later.accepted != earlier.accepted or later.rejected != earlier.rejected
+    later.accepted != earlier.accepted
+      or later.rejected != earlier.rejected
+      or enters_notice_for(supplier, before, after)
+  })
+
+  results_move_standings and notices_move_standings and moves_have_causes
+}
+
+fn enters_notice_for(supplier: Code, before: State, after: State) -> Bool {
+  not after.notices.all_changes(before.notices, ((sender, _), _, later) => {
+    sender != supplier or later is none
   })
 }
 
@@ -130,7 +156,7 @@ pub fn State.record(self, supplier: Code) -> Record {
   @suppliers.get(supplier) else Record {}
 }
 
-// A supplier has a blank record, on normal inspection, until its first result.
+// A supplier has a blank record, on normal inspection, until its first result or notice.
 spec fn State.saved_record(self, supplier: Code) -> Record {
   standing = Standing { level: :normal, run: 0, follows_rejection: false, spell: 0 }
   @suppliers.row(supplier) else Record { standing, accepted: 0, rejected: 0 }
@@ -253,4 +279,15 @@ pub fn State.report(edit self, code: Code, defects: Counts) -> Verdict fails Ref
   record = @record(lot.supplier).after(Outcome { level: lot.level, spell: lot.spell, verdict })
   @suppliers.put(lot.supplier, record)
   verdict
+}
+
+// Starts a supplier over, unless it has had this notice before, and returns its present record.
+pub fn State.enter_notice(edit self, supplier: Code, notice: Code) -> Record {
+  earlier = @record(supplier)
+  if @notices.has((supplier, notice)) { return earlier }
+
+  record = Record { ..earlier, standing: earlier.standing.after_notice() }
+  @notices.insert((supplier, notice), Entered {})
+  @suppliers.put(supplier, record)
+  record
 }

@@ -9,11 +9,15 @@ fn bottles(level: Level = :normal, seed: u64 = 1, spell: Size = 0) -> Lot {
   Lot(delivery, Standing { level, spell }, example.load(), seed)
 }
 
-// Returns the rule that an edit breaks, of a state that has the lots OPEN and JUDGED.
+// Returns the rule that an edit breaks, of a state that has ACME's lots OPEN, JUDGED and PASSED,
+// and its notice OLD.
 fn rule_broken_by(make_edit: fn(edit State) fails Refusal) -> Text? {
   var before = State {}
   for code in ["OPEN", "JUDGED"] { before.lots.insert(code, bottles()) }
   _ = before.report("JUDGED", Counts.single(5))
+  _ = before.enter_notice("ACME", "OLD")
+  before.lots.insert("PASSED", bottles())
+  _ = before.report("PASSED", Counts.single(0))
 
   var after = copy before, tx = saved_state.fake_tx("", Moment.epoch())
   make_edit(edit after)
@@ -24,7 +28,8 @@ fn rule_broken_by(make_edit: fn(edit State) fails Refusal) -> Text? {
 const lot_rule = "a lot keeps its first plan, picks and result"
 const level_rule = "a lot starts open, at its supplier's level and spell"
 const totals_rule = "a supplier's totals count its verdicts"
-const standing_rule = "a standing follows the results"
+const standing_rule = "a standing follows the results and notices"
+const notice_rule = "a notice is never forgotten"
 
 test "a lot can't be given another plan or other picks, or be removed" {
   expect lot_rule == rule_broken_by(state => state.lots.put("OPEN", bottles(level: :reduced)))
@@ -95,6 +100,33 @@ test "a level can't move without a result, or stay when a result should move it"
   })
 }
 
+test "a notice can be entered or repeated, but not removed" {
+  expect rule_broken_by(state => {
+    _ = state.enter_notice(each("ACME", "BEST"), each("OLD", "NEW"))
+  }) is none
+
+  expect notice_rule == rule_broken_by(state => { _ = state.notices.remove(("ACME", "OLD")) })
+}
+
+// Saves a notice from `sender`, but starts over whichever supplier it's told to.
+fn State.enter_and_restart(edit self, sender: Code, notice: Code, supplier: Code) {
+  @notices.put((sender, notice), Entered {})
+  record = @record(supplier)
+  @suppliers.put(supplier, Record { ..record, standing: record.standing.after_notice() })
+}
+
+test "a notice has to start its own supplier over, just once, and keep its totals" {
+  expect rule_broken_by(state => state.enter_and_restart("ACME", "NEW", "ACME")) is none
+  (sender, notice, supplier) =
+    each(("ACME", "OLD", "ACME"), ("BEST", "NEW", "ACME"), ("ACME", "NEW", "BEST"))
+  expect standing_rule == rule_broken_by(state => state.enter_and_restart(sender, notice, supplier))
+  expect standing_rule == rule_broken_by(state => state.notices.put(("ACME", "NEW"), Entered {}))
+  expect totals_rule == rule_broken_by(state => {
+    record = state.enter_notice("ACME", "NEW")
+    state.suppliers.put("ACME", Record { standing: record.standing })
+  })
+}
+
 // ## Lots that wait for their results
 
 data WaitingLot { code: Code, level: Level, predates_spell: Bool = false }
@@ -106,6 +138,7 @@ data Dock {
   model: Model = Model {},
   waiting: List<WaitingLot> = [],
   lots_planned: Int = 0,
+  notices: Set<Int> = Set(),
 }
 
 fn Dock.ask_for_plan(edit self, code: Code) {
@@ -139,11 +172,27 @@ fn Dock.report(edit self, at: Int, verdict: Verdict) {
   }
 }
 
-type Step = plan | ask_again | inspect(Verdict) | report_oldest(Verdict) | report_newest(Verdict)
+// There are few enough that they're often repeated.
+type NoticeNumber = Int where 1 <= it <= 6
+
+fn Dock.enter_notice(edit self, number: NoticeNumber) {
+  record = @state.enter_notice("ACME", "CN-{number}")
+  expect record == @state.record("ACME")
+  if @notices.add(number) { @model.add_notice() }
+}
+
+type Step =
+  | plan
+  | ask_again
+  | inspect(Verdict)
+  | report_oldest(Verdict)
+  | report_newest(Verdict)
+  | notice(NoticeNumber)
 
 fn Dock.take_step(edit self, step: Step) {
   match step {
     :plan => @plan()
+    :notice(number) => @enter_notice(number)
     :inspect(verdict) => {
       @plan()
       @report(@waiting.size - 1, verdict)
