@@ -926,8 +926,132 @@ const pre_notice_data = embed "../test/pre-notice-data/"
 test "data from before notices opens, with each supplier's run and latest rejection" {
   with_data(pre_notice_data, () => {
     expect ask("SUPPLIER ACME").ends_with("reduced run=1 accepted=11 rejected=0")
+    expect ask("NOTICE ACME CN-17").ends_with("normal run=0 accepted=11 rejected=0")
+
+    if each(false, true) { expect ask("NOTICE BEST CN-17").starts_with("OK") }
     pass_new("BEST", ["B4"])
     reject_new("BEST", "B5")
     expect ask("SUPPLIER BEST").ends_with("tightened run=0 accepted=3 rejected=2")
+  })
+}
+
+test "a notice takes a supplier off reduced inspection, even after a restart" {
+  with_server(() => {
+    pass_new("ACME", numbered("A", 12))
+    expect ask("SUPPLIER ACME").ends_with("reduced run=2 accepted=12 rejected=0")
+    expect ask("NOTICE ACME CN-17")
+      == "OK NOTICE ACME notice=CN-17 inspection=normal run=0 accepted=12 rejected=0"
+    restart_with(example.file)
+    expect ask("PLAN B1 ACME BOTTLE 400")
+      == "OK PLAN B1 inspection=normal sample=50 accept=1 pallets=10 per_pallet=40 pages=1"
+  })
+}
+
+test "it takes ten more lots to earn reduced inspection, and one that was waiting counts" {
+  with_server(() => {
+    pass_new("ACME", numbered("A", 7))
+    _ = ask("PLAN W1 ACME BOTTLE 400")
+    expect ask("NOTICE ACME CN-17").ends_with("normal run=0 accepted=7 rejected=0")
+    report(["W1"], defects: 0)
+    pass_new("ACME", numbered("B", 8))
+    expect ask("SUPPLIER ACME").ends_with("normal run=9 accepted=16 rejected=0")
+    pass_new("ACME", ["LAST"])
+    expect ask("SUPPLIER ACME").ends_with("reduced run=0 accepted=17 rejected=0")
+  })
+}
+
+test "a notice counts once, however it's spelled and however long ago it was entered" {
+  with_server(() => {
+    pass_new("ACME", numbered("A", 10))
+    _ = ask("NOTICE ACME CN-17")
+    pass_new("ACME", numbered("B", 3))
+    restart_with(example.file)
+    expect ask("notice acme cn-17")
+      == "OK NOTICE ACME notice=CN-17 inspection=normal run=3 accepted=13 rejected=0"
+    expect ask("NOTICE ACME CN-18").ends_with("normal run=0 accepted=13 rejected=0")
+    pass_new("ACME", numbered("C", 10))
+    expect ask("NOTICE ACME CN-17")
+      == "OK NOTICE ACME notice=CN-17 inspection=reduced run=0 accepted=23 rejected=0"
+  })
+}
+
+test "a reduced lot keeps its plan through a notice, and passing it adds only to the totals" {
+  with_server(() => {
+    pass_new("ACME", numbered("A", 10))
+    plan = ask("PLAN R1 ACME BOTTLE 400")
+    picks = ask("PICKS R1 1")
+    expect plan.contains("inspection=reduced sample=20 accept=1 ")
+    _ = ask("NOTICE ACME CN-17")
+    expect ask("PLAN R1 ACME BOTTLE 400") == plan and ask("PICKS R1 1") == picks
+    report(["R1"], defects: 0)
+    expect ask("SUPPLIER ACME").ends_with("normal run=0 accepted=11 rejected=0")
+  })
+}
+
+test "each supplier numbers its own notices, even one that has no lots" {
+  with_server(() => {
+    for supplier in ["ACME", "BEST"] { pass_new(supplier, numbered(supplier, 10)) }
+    _ = ask("NOTICE ACME CN-17")
+    expect ask("SUPPLIER BEST").ends_with("reduced run=0 accepted=10 rejected=0")
+    expect ask("NOTICE BEST CN-17").ends_with("normal run=0 accepted=10 rejected=0")
+
+    expect ask("NOTICE NEWCO 1")
+      == "OK NOTICE NEWCO notice=1 inspection=normal run=0 accepted=0 rejected=0"
+    pass_new("NEWCO", numbered("N", 2))
+    expect ask("NOTICE NEWCO 1").ends_with("normal run=2 accepted=2 rejected=0")
+  })
+}
+
+test "a notice doesn't bring an old rejection within five lots of the next" {
+  with_server(() => {
+    reject_new("ACME", "BAD1")
+    pass_new("ACME", numbered("A", 6))
+    expect ask("NOTICE ACME CN-17").ends_with("normal run=0 accepted=6 rejected=1")
+    reject_new("ACME", "BAD2")
+    expect ask("SUPPLIER ACME").ends_with("normal run=0 accepted=6 rejected=2")
+    reject_new("ACME", "BAD3")
+    expect ask("SUPPLIER ACME").ends_with("tightened run=0 accepted=6 rejected=3")
+  })
+}
+
+test "nor does it hide a recent one, even after a power failure" {
+  (passed, level) = each((0, "tightened"), (3, "tightened"), (4, "normal"))
+  with_server(() => {
+    reject_new("ACME", "BAD1")
+    pass_new("ACME", numbered("A", passed))
+    _ = ask("NOTICE ACME CN-17")
+    power_loss()
+    start([])
+    reject_new("ACME", "BAD2")
+    expect ask("SUPPLIER ACME").ends_with("{level} run=0 accepted={passed} rejected=2")
+  })
+}
+
+test "a notice doesn't end tightened inspection, or let lots from before the spell count" {
+  with_server(() => {
+    plan_small(["OLD"])
+    inspect_small(numbered("BAD", 2), defects: 1)
+    pass_new("ACME", numbered("A", 4))
+    expect ask("NOTICE ACME CN-17")
+      == "OK NOTICE ACME notice=CN-17 inspection=tightened run=0 accepted=4 rejected=2"
+    pass_new("ACME", numbered("B", 4))
+    expect ask("SUPPLIER ACME").ends_with("tightened run=4 accepted=8 rejected=2")
+    pass_new("ACME", ["LAST"])
+
+    _ = ask("NOTICE ACME CN-18")
+    report(["OLD"], defects: 0)
+    expect ask("SUPPLIER ACME").ends_with("normal run=0 accepted=10 rejected=2")
+  })
+}
+
+test "a malformed notice is refused, and changes nothing" {
+  with_server(() => {
+    pass_new("ACME", numbered("A", 10))
+    for words in ["", " CN-17 MOLD", " CN#17", " {"7".repeat(41)}"] {
+      expect ask("NOTICE ACME{words}") == "ERR NOTICE ACME bad_request"
+    }
+
+    expect ask("NOTICE") == ""
+    expect ask("SUPPLIER ACME").ends_with("reduced run=0 accepted=10 rejected=0")
   })
 }

@@ -12,12 +12,18 @@ pub const max_datagram_size = 1200
 // A pick takes at most 10 bytes with its space, so a page fits in a datagram.
 const picks_per_page = 100
 
-pub type Verb = plan | picks | result | lot | supplier
+pub type Verb = plan | picks | result | lot | supplier | notice
 
 // A request's first two words. Its reply repeats them, because replies can come late or twice.
 pub data Heading { verb: Verb, subject: Code }
 
-pub type Command = plan(Delivery) | picks(page: Int) | result(Report) | lot | supplier
+pub type Command =
+  | plan(Delivery)
+  | picks(page: Int)
+  | result(Report)
+  | lot
+  | supplier
+  | notice(Code)
 
 // A result in the form that it was sent in, which is also the form of its reply.
 pub type Report = single(Defects) | graded(Counts)
@@ -54,6 +60,7 @@ fn parse_command(verb: Verb, arguments: [Str]) -> Command? {
     (:result, [_, _, _]) => :result(:graded(try parse_counts(arguments)))
     (:lot, []) => :lot
     (:supplier, []) => :supplier
+    (:notice, [notice]) => :notice(try parse_code(notice))
     else => none
   }
 }
@@ -202,6 +209,8 @@ pub fn record_text(record: Record) -> Text {
   "inspection={record.standing.level.name} run={record.standing.run}"
     + " accepted={record.accepted} rejected={record.rejected}"
 }
+
+pub fn notice_text(notice: Code, record: Record) -> Text { "notice={notice} {record_text(record)}" }
 
 // ## Proofs that a scanner sees each pick exactly once
 

@@ -136,6 +136,10 @@ fn run(subject: Code, command: Command, tables: Tables) -> Text {
     }
     :lot => protocol.lot_text(store.read_state(database.state(), state => state.lot(subject)))
     :supplier => protocol.record_text(database.state().record(subject))
+    :notice(notice) => {
+      record = database.change(rules.no_caller(), (state, _) => state.enter_notice(subject, notice))
+      protocol.notice_text(notice, record)
+    }
   }
 }
 
