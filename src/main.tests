@@ -1055,3 +1055,63 @@ test "a malformed notice is refused, and changes nothing" {
     expect ask("SUPPLIER ACME").ends_with("reduced run=0 accepted=10 rejected=0")
   })
 }
+
+test "no notice is acknowledged until it can be saved" {
+  with_server(() => {
+    pass_new("ACME", ["A1"])
+    set_disk_fault(:full)
+    expect ask("NOTICE ACME CN-17") == "ERR NOTICE ACME try_again"
+    expect ask("SUPPLIER ACME").ends_with("normal run=1 accepted=1 rejected=0")
+
+    set_disk_fault(:slow(2s))
+    for _ in 0..2 {
+      expect write_bytes("scanner", "NOTICE ACME CN-17", 500ms).bytes().is_empty()
+    }
+
+    for _ in 0..2 {
+      expect ask("").ends_with("normal run=0 accepted=1 rejected=0")
+    }
+  })
+}
+
+test "whatever fails, a notice and its supplier's fresh start are saved together" {
+  with_server(() => {
+    pass_new("ACME", ["A1"])
+    reply = simulate(() => ask("NOTICE ACME CN-17", "first sender"))
+    power_loss()
+    start([])
+
+    is_saved = ask("SUPPLIER ACME").contains(" run=0 ")
+    if reply.starts_with("OK") { expect is_saved }
+    pass_new("ACME", ["A2"])
+    run = if is_saved { 1 } else { 0 }
+    expect ask("NOTICE ACME CN-17").ends_with("normal run={run} accepted=2 rejected=0")
+  })
+}
+
+test "a notice that two scanners send as a lot passes counts once, and loses no result" {
+  requests = ["NOTICE ACME CN-17", "RESULT R1 0", "NOTICE ACME CN-17"]
+  first = each(0, 1)
+  with_server(() => {
+    pass_new("ACME", ["A1"])
+    plan_small(["R1"])
+    replies = simulate(only: [], () => {
+      tasks.map([first, 1 - first, 2], i => ask(requests[i], "scanner-{i}"))
+    })
+
+    expect replies.all(reply => reply.starts_with("OK"))
+
+    // The lot is in the new run exactly if one of the notices was answered before it passed.
+    run = if replies.any(reply => reply.contains(" accepted=1 ")) { 1 } else { 0 }
+    expect ask("SUPPLIER ACME").ends_with("normal run={run} accepted=2 rejected=0")
+  })
+}
+
+test "a lot that's planned while a notice is being saved isn't given a reduced plan" {
+  with_server(() => {
+    pass_new("ACME", numbered("A", 10))
+    set_disk_fault(:slow(2s))
+    expect write_bytes("scanner", "NOTICE ACME CN-17", 500ms).bytes().is_empty()
+    expect ask("PLAN R1 ACME BOTTLE 400", "other").contains("inspection=normal ")
+  })
+}

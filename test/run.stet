@@ -61,10 +61,22 @@ fn main() {
     check_reply("RESULT R{i / 2} 0", "verdict=accepted")
   })
 
+  // So is each of 500 notices, with the longest names.
+  maker = "M".repeat(40)
+  _ = tasks.map_index(1000, max_tasks: 50, i => {
+    check_reply("NOTICE {maker} {(i / 2).zero_pad(40)}", "normal run=0 accepted=0 rejected=0")
+  })
+
   _ = exec.stop(first, :kill, 10s)
   second = start_server()
   check_reply("SUPPLIER ACME", "reduced run=490 accepted=500 rejected=0")
   check_reply("PICKS WIDE 100", last_page)
   check_reply("LOT TALL", "{most} verdict=rejected cause=critical")
+  check_reply("PLAN LAST {maker} CAP 50", "pages=1")
+  check_reply("RESULT LAST 0", "verdict=accepted")
+  for i in 0..500 {
+    check_reply("NOTICE {maker} {i.zero_pad(40)}", "normal run=1 accepted=1 rejected=0")
+  }
+
   if exec.stop(second, :term, 10s) is not :exited(0) { panic("the server didn't stop cleanly") }
 }
