@@ -283,6 +283,28 @@ pub fn State.report(edit self, code: Code, defects: Counts) -> Verdict fails Ref
 
 // Starts a supplier over, unless it has had this notice before, and returns its present record.
 pub fn State.enter_notice(edit self, supplier: Code, notice: Code) -> Record {
+  spec was = (old self).saved_record(supplier)
+
+  // The notice is saved, and so is the record that's returned.
+  claim @notices.row((supplier, notice)) is not none and result == @saved_record(supplier)
+
+  // Only its first entry counts, and only for its own supplier.
+  claim if (old @notices).row((supplier, notice)) is none {
+    result.standing == was.standing.after_notice()
+      and result.standing.run == 0
+      and result.standing.level
+        == (if was.standing.level is :tightened { :tightened } else { :normal })
+      and @suppliers.differs_only_at(old @suppliers, supplier)
+      and @notices.differs_only_at(old @notices, (supplier, notice))
+  } else {
+    identical(self, old self)
+  }
+
+  // It never eases inspection, and changes no lot and no totals.
+  claim result.standing.level.strictness >= was.standing.level.strictness
+  claim identical(@lots, old @lots)
+  claim result.accepted == was.accepted and result.rejected == was.rejected
+
   earlier = @record(supplier)
   if @notices.has((supplier, notice)) { return earlier }
 

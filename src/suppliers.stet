@@ -81,6 +81,8 @@ fn Standing.after_acceptance(self) -> Standing {
 // A notice takes away what a supplier has earned, but not what stands against it. So it doesn't end
 // tightened inspection, or move the last rejection any nearer or further.
 pub fn Standing.after_notice(self) -> Standing {
+  claim result.level is not :reduced and result.level.strictness >= @level.strictness
+
   Standing {
     ..self,
     level: if @level is :tightened { :tightened } else { :normal },
@@ -96,7 +98,7 @@ pub spec fn Standing.sums_up(self, verdicts: [Verdict]) -> Bool {
   @run <= verdicts.size and every i in 0..verdicts.size {
     lots_since = verdicts.size - 1 - i
     if verdicts[i] is :rejected(_) {
-      @run <= lots_since and (@follows_rejection or lots_since >= 5)
+      @before_notice + @run <= lots_since and (@follows_rejection or lots_since >= 5)
     }
   }
 }
@@ -128,9 +130,24 @@ pub proof fn switching_follows_history(standing: Standing, earlier: [Verdict], o
   }
 }
 
+pub proof fn notice_keeps_history(standing: Standing, verdicts: [Verdict]) {
+  require standing.sums_up(verdicts)
+
+  // The rejections before a notice still count toward tightening. It only fails to return if a
+  // count overflows, after 2^56 lots.
+  claim if standing.after_notice() returns next { next.sums_up(verdicts) }
+}
+
+// With this, `switching_follows_history` also holds of just the verdicts since a notice. So the
+// ten accepted lots that earn reduced inspection all come after it.
+pub proof fn notice_begins_a_history(standing: Standing) {
+  claim if standing.after_notice() returns next { next.sums_up([]) }
+}
+
 // ## Proof that the level is exactly the one that README.md's table gives
 
-// Every verdict that counted, oldest first, and how many of them came before the present level.
+// Every verdict that counted, oldest first, and how many of them came before the present level
+// or the latest notice.
 pub spec data History {
   level: Level,
   verdicts: List<Verdict>,
@@ -164,19 +181,31 @@ spec fn History.after(self, outcome: Outcome) -> History {
   }
 }
 
+spec fn History.after_notice(self) -> History {
+  History {
+    ..self,
+    level: if @level is :reduced { :normal } else { @level },
+    level_began: @verdicts.size,
+  }
+}
+
 spec fn History.has_rejection_in_last(self, lots: Int) -> Bool {
   any i in max(@verdicts.size - lots, 0)..@verdicts.size { @verdicts[i] is :rejected(_) }
 }
 
-// The run reaches back just to the last rejection, or else to when inspection last eased.
+// The run reaches back just to the last rejection or notice, or else to when inspection last eased.
 pub spec fn Standing.agrees_with(self, history: History) -> Bool {
   run_began = history.verdicts.size - @run
+  last_rejection = run_began - @before_notice - 1
   @level == history.level
     and @spell == history.times_tightened
     and 0 <= history.level_began <= run_began
-    and ends_in_good_run(history.verdicts, @run)
+    and ends_in_good_run(history.verdicts, @before_notice + @run)
     and if @follows_rejection {
-      @level is not :reduced and run_began > 0 and history.verdicts[run_began - 1] is :rejected(_)
+      @level is not :reduced
+        and last_rejection >= 0
+        and history.verdicts[last_rejection] is :rejected(_)
+        and (@before_notice == 0 or run_began == history.level_began)
     } else {
       run_began == history.level_began and not history.has_rejection_in_last(4)
     }
@@ -196,4 +225,10 @@ pub proof fn switching_agrees_with_table(standing: Standing, history: History, o
 
   // It only fails to return if a run overflows, after 2^56 lots.
   claim if standing.after(outcome) returns next { next.agrees_with(history.after(outcome)) }
+}
+
+pub proof fn notice_agrees_with_table(standing: Standing, history: History) {
+  require standing.agrees_with(history)
+
+  claim if standing.after_notice() returns next { next.agrees_with(history.after_notice()) }
 }

@@ -85,6 +85,11 @@ fn run(subject: Code, command: Command, tables: Tables) -> Text {
     }
   }
 
+  // So it is with a supplier and its notice.
+  claim before State.enter_notice(_, supplier, notice) {
+    supplier == subject and command == :notice(notice)
+  }
+
   // The reply is made from what the state answered about the request's own subject.
   claim if succeeds and command is :plan(_) {
     any State.plan_lot(_, _, _, _, _) returned lot { shows_plan(result, lot) }
@@ -104,6 +109,10 @@ fn run(subject: Code, command: Command, tables: Tables) -> Text {
 
   claim if succeeds and command is :supplier {
     any State.record(_, code) returned record { code == subject and shows_record(result, record) }
+  }
+
+  claim if succeeds and command is :notice(notice) {
+    any State.enter_notice(_, _, _) returned record { shows_notice(result, notice, record) }
   }
 
   // Looking something up changes nothing.
@@ -160,3 +169,7 @@ spec fn shows_verdict(text: Text, report: Report, verdict: Verdict) -> Bool {
 spec fn shows_lot(text: Text, lot: Lot) -> Bool { text == protocol.lot_text(lot) }
 
 spec fn shows_record(text: Text, record: Record) -> Bool { text == protocol.record_text(record) }
+
+spec fn shows_notice(text: Text, notice: Code, record: Record) -> Bool {
+  text == protocol.notice_text(notice, record)
+}
