@@ -1,6 +1,6 @@
 # How Many to Inspect
 
-A UDP server that tells a receiving dock how many cartons to sample, and which. It judges each lot by the critical, major and minor defects found, and tightens or eases inspection as each supplier's record changes.
+A UDP server that tells a receiving dock how many cartons to sample, and which. It judges each lot by the critical, major and minor defects found, and tightens or eases inspection as each supplier's record changes. A supplier that sends a change notice has to earn reduced inspection afresh.
 
 ## Running it
 
@@ -25,12 +25,14 @@ Then play a scanner, in bash:
     OK RESULT R1002 critical=0 major=1 minor=5 verdict=rejected cause=total
     $ ask LOT R1002
     OK LOT R1002 supplier=ACME item=VIAL cartons=400 inspection=normal critical=0 major=1 minor=5 verdict=rejected cause=total
+    $ ask NOTICE ACME CN-17
+    OK NOTICE ACME notice=CN-17 inspection=normal run=0 accepted=1 rejected=1
 
 Picks are random, so yours will differ. **Keep the port on a trusted network.** There's no sign-in, and a reply can be much larger than its request.
 
 **After the first start, set `DATA_THERE=1`** in the server's environment. Otherwise a wrong or unmounted `--data` starts it with no lots, and with every supplier on normal inspection.
 
-An earlier version's data opens as it is. Its counts are read as major defects, and each lot's `accept_total` is its `accept`. If that version didn't save spells of tightened inspection, its waiting lots count as before until their supplier's next spell begins. **Take a backup before you upgrade,** since a version that didn't grade defects refuses the data once this one has saved a plan or a result.
+An earlier version's data opens as it is, with no notices. If that version didn't grade defects, its counts are read as major defects, and each lot's `accept_total` is its `accept`. If it didn't save spells of tightened inspection, its waiting lots count as before until their supplier's next spell begins. **Take a backup before you upgrade,** since a version that didn't take notices refuses the data once this one has saved a notice, and one that didn't grade defects does once this one has saved a plan or a result.
 
 ## The protocol
 A request is one datagram of words, at most 1,200 bytes, and so is its reply. **Any request is safe to repeat,** so a scanner that hears nothing just sends it again. A reply repeats its request's first two words, so that a late one can be recognized.
@@ -43,6 +45,7 @@ A request is one datagram of words, at most 1,200 bytes, and so is its reply. **
 | `RESULT lot defects` | Reports that many major defects and no others. Its reply has no cause. |
 | `LOT lot` | Shows the lot's details and its own level, and then `verdict=open` or the result that stands. |
 | `SUPPLIER supplier` | Shows its level, its current run of accepted lots, and its totals. |
+| `NOTICE supplier notice` | Enters a change notice, which starts the supplier over (see Switching), and shows its record as `SUPPLIER` does. The notice's number is a name, and each supplier has its own. One that was already entered changes nothing. |
 
 A lot is accepted unless one of these causes applies, and the first that does is given:
 
@@ -83,8 +86,11 @@ A new supplier starts on normal inspection.
 | normal | reduced | 10 accepted in a row |
 | reduced | normal | 1 rejected, with no critical defect |
 | any | tightened | 1 lot with a critical defect |
+| reduced | normal | a new change notice |
 
 A spell of tightened inspection begins when a supplier moves onto it, and at each lot with a critical defect, even if the supplier is already tightened. A rejected lot always counts. An accepted one adds only to the totals if it was planned before its supplier's latest spell began, or at an easier level than the supplier is now on.
+
+A new notice sets the supplier's run to 0 at any level, and leaves its totals and its lots alone. **It doesn't end tightened inspection,** whose five lots begin again, and two rejections within five lots tighten inspection even with a notice between them.
 
 ## What's proved, and what's tested
 These are proved of the calls that finish, assuming that the store library works as it says.
@@ -106,25 +112,32 @@ These are proved of the calls that finish, assuming that the store library works
 - A first result adds one to the right total of the lot's supplier, and moves that supplier's saved standing by the switching rule. No other supplier is affected.
 - A lot is only planned or judged by a request that names it, with that request's details. Every other lot is left alone. `LOT`, `PICKS` and `SUPPLIER` change nothing.
 
+**Notices**
+- A new notice is saved, and leaves its supplier with a run of 0, on normal inspection unless it was tightened. It never eases inspection, and changes no lot, no totals and no other supplier.
+- A notice that its supplier already has changes nothing.
+- After a new notice, its supplier only reaches reduced inspection once ten more of its lots have been accepted in a row.
+- A notice is only entered by a request that names it and its supplier.
+
 **Replies**
 - Every well-formed request is run as it was sent. It only gets an error if its call to the store fails or refuses it, or for a page that isn't there.
 - An `OK` reply is made from that request's own lot, verdict or record. It spells out that lot's level, `sample`, `accept`, any larger `accept_total` and `pages`, or its verdict, with the counts and any cause if the result was sent by grade.
 - The reply to `LOT` spells out the saved lot's details and level, and then that it's open, or else its counts, verdict and any cause.
 
 **Switching**
-- The level moves exactly when the table under Switching says, counting the lots that NOTES.md says count. This is proved for a new supplier, and from any history to the one with one more result.
+- The level moves exactly when the table under Switching says, counting the lots that NOTES.md says count. This is proved for a new supplier, and from any history to the one with one more result or notice.
 - The first report of a critical defect leaves the lot's supplier on tightened inspection, with a run of 0.
 - Once a supplier moves onto tightened inspection, or has such a report, no lot that it had before then can ease anyone's inspection or lengthen a run, whatever is saved in between. A spell that began before spells were saved isn't covered.
 
 **Every save** is proved to keep these rules, and is also checked against them as the server runs:
 - A saved lot's plan, picks and spell never change, nor does its result once it has one.
 - A new lot has no result, and is marked with its supplier's level and latest spell of tightened inspection.
-- A supplier's totals and standing change only with its lots' results, and as they dictate. The rules look at what a save changes, and don't recount older records.
+- A saved notice is never removed.
+- A supplier's totals change only with its lots' results, and its standing only with those and its new notices, as they dictate. The rules look at what a save changes, and don't recount older records.
 
 The proofs begin with a parsed request, and end with the text of its reply. The rest is only tested:
 - Reading the tables' file and the requests, and sending each reply to its scanner.
 - That sound tables aren't refused, that a refusal leads to its row, that a missing `accept_total` equals `accept`, and that an earlier version's data opens and counts as it should.
-- The rest of a reply's wording. That includes printing the right stacking and totals, giving the right reason for a refusal, and fitting in a datagram.
+- The rest of a reply's wording. That includes printing the right stacking, notice number and supplier's record, giving the right reason for a refusal, and fitting in a datagram.
 - That every carton is equally likely to be picked, that no pattern of bad cartons is missed more often than by chance, and that each lot gets a fresh draw.
 - Scanners that act at once, that nothing is told before it's saved, and that it then outlasts a crash, a power cut or a full disk.
 - That no request makes the server panic, and that it copes with the largest lots.
