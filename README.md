@@ -93,11 +93,11 @@ A spell of tightened inspection begins when a supplier moves onto it, and at eac
 A new notice sets the supplier's run to 0 at any level, and leaves its totals and its lots alone. **It doesn't end tightened inspection,** whose five lots begin again, and two rejections within five lots tighten inspection even with a notice between them.
 
 ## What's proved, and what's tested
-These are proved of the calls that finish, assuming that the store library works as it says.
+The proofs cover a request from when its words have been read to the text of its reply. They assume that it finishes, and that the library that saves the data works as it says. They show what it does with the lots, records and notices that it's given. **It's only tested that it's given the saved ones, and that its changes are then saved.**
 
 **Plans**
 - A new lot gets a plan exactly when its item's table has a row for its size. Its `sample`, `accept` and `accept_total` are that row's, at the level in its supplier's saved record, with the sample cut down to the lot's size.
-- With any tables that pass the checks at startup, a stricter level never opens fewer of a lot's cartons, or takes more defects per carton to exceed `accept` or `accept_total`. Tightened also rejects every three counts that normal rejects. That isn't so of normal and reduced (see The tables).
+- With any tables that pass the checks at startup, a stricter level never opens fewer of a lot's cartons, or takes more defects per carton to exceed `accept` or `accept_total`. Tightened also rejects any result that normal rejects. Normal may accept one that reduced rejects (see The tables).
 - In those tables, every plan as it's listed fails a lot that has a defect, of any grade, in each carton of its sample. A lot that's smaller than the sample may still pass with one in every carton, since it keeps the listed `accept` and `accept_total`.
 - Asking again with the same details gives the first plan and picks. Other details are refused, except that a repeat may leave out `per-pallet`.
 
@@ -106,7 +106,7 @@ These are proved of the calls that finish, assuming that the store library works
 - The pages from 1 to the plan's `pages` together spell out each pick exactly once, as `pallet:carton`. Any other page is refused.
 
 **Results**
-- A planned lot's first result is always taken, and its verdict and cause follow the table of causes, by that lot's own plan. A repeat gets the same verdict, any other three counts are refused, and neither changes anything.
+- A planned lot's first result is always taken, and its verdict and cause follow the table of causes, by that lot's own plan. A repeat gets the same verdict, a different result is refused, and neither changes anything.
 - A lot with a critical defect is never accepted. Counting more defects, or grading any as more serious, never turns a rejection into an acceptance.
 - A single count is taken as major defects, and is accepted exactly when it's at most `accept`.
 - A first result adds one to the right total of the lot's supplier, and moves that supplier's saved standing by the switching rule. No other supplier is affected.
@@ -115,18 +115,18 @@ These are proved of the calls that finish, assuming that the store library works
 **Notices**
 - A new notice is saved, and leaves its supplier with a run of 0, on normal inspection unless it was tightened. It never eases inspection, and changes no lot, no totals and no other supplier.
 - A notice that its supplier already has changes nothing.
-- After a new notice, its supplier only reaches reduced inspection once ten more of its lots have been accepted in a row.
-- A notice is only entered by a request that names it and its supplier.
+- After a new notice, its supplier only reaches reduced inspection once ten more of its lots have been accepted in a row. They may have been planned before the notice.
+- `NOTICE` enters only the notice that it names, for the supplier that it names. No other request enters one, but that isn't proved of `PLAN` and `RESULT`.
 
 **Replies**
-- Every well-formed request is run as it was sent. It only gets an error if its call to the store fails or refuses it, or for a page that isn't there.
+- Every well-formed request is run as it was sent. It only gets an error if a rule above refuses it, its lot is unknown, or the data can't be read or saved.
 - An `OK` reply is made from that request's own lot, verdict or record. It spells out that lot's level, `sample`, `accept`, any larger `accept_total` and `pages`, or its verdict, with the counts and any cause if the result was sent by grade.
 - The reply to `LOT` spells out the saved lot's details and level, and then that it's open, or else its counts, verdict and any cause.
 
 **Switching**
-- The level moves exactly when the table under Switching says, counting the lots that NOTES.md says count. This is proved for a new supplier, and from any history to the one with one more result or notice.
+- Through any sequence of results and notices, a supplier's level moves exactly as the Switching section above says.
 - The first report of a critical defect leaves the lot's supplier on tightened inspection, with a run of 0.
-- Once a supplier moves onto tightened inspection, or has such a report, no lot that it had before then can ease anyone's inspection or lengthen a run, whatever is saved in between. A spell that began before spells were saved isn't covered.
+- Once a supplier moves onto tightened inspection, or has such a report, none of its lots that were already planned can ever ease inspection or lengthen a run. This doesn't cover a tightening under an earlier version that didn't save spells.
 
 **Every save** is proved to keep these rules, and is also checked against them as the server runs:
 - A saved lot's plan, picks and spell never change, nor does its result once it has one.
@@ -134,7 +134,7 @@ These are proved of the calls that finish, assuming that the store library works
 - A saved notice is never removed.
 - A supplier's totals change only with its lots' results, and its standing only with those and its new notices, as they dictate. The rules look at what a save changes, and don't recount older records.
 
-The proofs begin with a parsed request, and end with the text of its reply. The rest is only tested:
+**The rest is only tested:**
 - Reading the tables' file and the requests, and sending each reply to its scanner.
 - That sound tables aren't refused, that a refusal leads to its row, that a missing `accept_total` equals `accept`, and that an earlier version's data opens and counts as it should.
 - The rest of a reply's wording. That includes printing the right stacking, notice number and supplier's record, giving the right reason for a refusal, and fitting in a datagram.
