@@ -29,3 +29,34 @@ Each of these was seen, and could hurt. None counts as a bug, since README.md or
 Each of these slips, made in a scratch copy, left all 82 claims proved. The program has neither.
 - `PLAN` also enters a notice for a new supplier, under the lot's code.
 - `NOTICE` is answered from a copy of the data, and is never saved. The compiler does warn of this one.
+
+## 2027-01-08, a second review, at 2a6c334
+**One bug was found.** It needs a failing disk or a damaged file, and it gives no wrong plan or verdict.
+
+### Bug: `PLAN`, `RESULT` and `NOTICE` get no reply if a saved lot or notice can't be read
+**Input.** With the example's tables, plan lots `L0` to `L21999` as `ACME BOTTLE 10000`, which is enough for a `.table` file to appear in the data's `store` folder. Stop the server, flip one bit in the middle of that file, and start it again. Ask `LOT` for each lot, to find one that gets `try_again`. Here that was L19942. Then send `RESULT L19942 0`, or repeat its `PLAN`.
+
+**The right answer** is `ERR RESULT L19942 try_again`, or the same for `PLAN`. README.md gives that for "The disk or the store failed", and `LOT` and `PICKS` do give it for this lot.
+
+**What it did.** It sent nothing, on a repeat, after a restart, or in a wait of 60 s. Each try logged `task stopped: Panic … "the task gave up", with code damaged_row`. A scanner that hears nothing sends again, so it would do so forever, and the dock can't tell the fault from a lost datagram. Other lots were still served, and this one was too once the good file was put back.
+
+A repeated `NOTICE` whose saved row was damaged got no reply either. Nor did `PLAN` and `RESULT` when the file was whole, but reading it failed with `EIO` (injected into `preadv2` by `strace`).
+
+### What else was tried, on the built server
+Nothing else went wrong.
+- 1,000 random tables, loaded in turn over one data folder. Just the 380 that pass a separate check of README.md's rules were taken. Plans were right at each row's edges at each level, and older lots kept their plans and picks after their item was changed or removed.
+- One folder taken through five versions, each adding 12,000 lots and judging older ones, with 40 kills during the start of each upgrade. All 165,200 replies stayed the same. Going back a version was refused or allowed as README.md says.
+- 25 copies of a folder that 16 scanners were writing to, each opened as a backup. `DATA_THERE=1` with a missing or empty folder, with files missing or emptied one at a time, and with 40 damaged `.table` files. None gave a wrong answer.
+- A sync that failed, one that took 12 s, a pause of 40 s while busy, and 100,000 lots under a memory limit of 32 MB.
+- IPv6, five signals, 2,000 scanners that left before their replies, a flood of 200,000 datagrams, replies sent back as requests, and requests with CR LF, tabs, NUL or a byte order mark.
+- The ticket's odds. In 3,000 draws each, its 5% bad lot passed 74% of the time on reduced, and 26% on normal.
+
+### More for the owner to decide
+Each of these was seen, and could hurt. None counts as a bug, since each follows from a rule in SPEC.md, README.md or NOTES.md.
+
+10. **A few wholly bad pallets can be sure to pass.** With one major defect in every carton of its first six pallets, `BOTTLE 10000` on normal would have passed all of 3,000 draws, since those pallets never get more than the five picks that it accepts. A plain random sample would reject it 35% of the time. One bad pallet of `BOTTLE 3200` always passes even on tightened, where a random sample would reject it 20% of the time. Spreading helps with a larger fault: with eight bad pallets, the first lot always failed.
+11. **A mistyped or reused lot code goes unnoticed.** After R1001 is rejected, `PLAN R1001. A BOTTLE 400` draws a new sample, which can pass. If an accepted lot's code is used again for a delivery with the same details, `PLAN` doesn't say that it's already judged. The new count then gets `different_result`, and `LOT` says `accepted`.
+12. **Anyone who can reach the port can pass a lot for good.** After `RESULT K1 0` from another address, the inspector's `critical=1` was refused.
+13. **A waiting lot keeps its reduced plan after a critical defect.** Plan two lots on reduced, and report `critical=1` for one. The other is still accepted with one defect in 20 cartons, and its replies give no hint that its supplier is now tightened.
+14. **Old lots can win back reduced inspection after a rejection.** Plan twenty lots on normal, and pass ten. Reject a new lot with 20 defects in 20 cartons, and pass the other ten. The next plan is reduced, though no lot since the bad one has been inspected.
+15. **Holding back a result avoids tightening.** Of six lots whose first two are bad, reporting them in order tightens the supplier. Reporting the second one last leaves it on normal.
