@@ -1115,3 +1115,20 @@ test "a lot that's planned while a notice is being saved isn't given a reduced p
     expect ask("PLAN R1 ACME BOTTLE 400", "other").contains("inspection=normal ")
   })
 }
+
+// ## Lots that wait through a notice, or the loss of reduced inspection
+
+// A data folder in the fourth layout (saved/0004), from the last server that let such lots count.
+// - ACME's W1 and W2 were planned before its notice CN-17, and are waiting.
+// - BEST earned reduced inspection with ten lots, and lost it with the next. N1 and N2 are waiting
+//   from before that on normal, and R1 on reduced.
+const pre_setback_data = embed "../test/pre-setback-data/"
+
+test "lots that had waited through either before the upgrade still count, unless they're reduced" {
+  with_data(pre_setback_data, () => {
+    expect ask("NOTICE ACME CN-17").starts_with("OK")
+    report(["W1", "N1", "R1"], defects: 0)
+    expect ask("SUPPLIER ACME").ends_with("normal run=1 accepted=1 rejected=0")
+    expect ask("SUPPLIER BEST").ends_with("normal run=1 accepted=12 rejected=1")
+  })
+}

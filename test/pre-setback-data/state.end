@@ -1,0 +1,2 @@
+
+1941723680 10852 39 2 3851
