@@ -947,19 +947,6 @@ test "a notice takes a supplier off reduced inspection, even after a restart" {
   })
 }
 
-test "it takes ten more lots to earn reduced inspection, and one that was waiting counts" {
-  with_server(() => {
-    pass_new("ACME", numbered("A", 7))
-    _ = ask("PLAN W1 ACME BOTTLE 400")
-    expect ask("NOTICE ACME CN-17").ends_with("normal run=0 accepted=7 rejected=0")
-    report(["W1"], defects: 0)
-    pass_new("ACME", numbered("B", 8))
-    expect ask("SUPPLIER ACME").ends_with("normal run=9 accepted=16 rejected=0")
-    pass_new("ACME", ["LAST"])
-    expect ask("SUPPLIER ACME").ends_with("reduced run=0 accepted=17 rejected=0")
-  })
-}
-
 test "a notice counts once, however it's spelled and however long ago it was entered" {
   with_server(() => {
     pass_new("ACME", numbered("A", 10))
@@ -1095,15 +1082,19 @@ test "a notice that two scanners send as a lot passes counts once, and loses no 
   with_server(() => {
     pass_new("ACME", ["A1"])
     plan_small(["R1"])
-    replies = simulate(only: [], () => {
-      tasks.map([first, 1 - first, 2], i => ask(requests[i], "scanner-{i}"))
+    simulate(only: [], () => {
+      _ = tasks.map([first, 1 - first, 2], i => {
+        expect ask(requests[i], "scanner-{i}").starts_with("OK")
+        if i != 1 {
+          expect ask("PLAN N{i} ACME BOTTLE 400", "scanner-{i}").starts_with("OK")
+        }
+      })
     })
 
-    expect replies.all(reply => reply.starts_with("OK"))
-
-    // The lot is in the new run exactly if one of the notices was answered before it passed.
-    run = if replies.any(reply => reply.contains(" accepted=1 ")) { 1 } else { 0 }
-    expect ask("SUPPLIER ACME").ends_with("normal run={run} accepted=2 rejected=0")
+    // R1 is in no run, whenever it passed. Each of these was planned after the notice's first
+    // entry.
+    report(["N0", "N2"], defects: 0)
+    expect ask("SUPPLIER ACME").ends_with("normal run=2 accepted=4 rejected=0")
   })
 }
 
@@ -1130,5 +1121,114 @@ test "lots that had waited through either before the upgrade still count, unless
     report(["W1", "N1", "R1"], defects: 0)
     expect ask("SUPPLIER ACME").ends_with("normal run=1 accepted=1 rejected=0")
     expect ask("SUPPLIER BEST").ends_with("normal run=1 accepted=12 rejected=1")
+  })
+}
+
+test "they stop counting at their supplier's next notice, or when it next loses reduced inspection" {
+  with_data(pre_setback_data, () => {
+    report(["W1", "N1"], defects: 0)
+    _ = ask("NOTICE ACME CN-18")
+    report(["W2"], defects: 0)
+    expect ask("SUPPLIER ACME").ends_with("normal run=0 accepted=2 rejected=0")
+
+    pass_new("BEST", numbered("C", 9))
+    expect ask("SUPPLIER BEST").ends_with("reduced run=0 accepted=20 rejected=1")
+    reject_new("BEST", "BAD")
+    report(["N2"], defects: 0)
+    expect ask("SUPPLIER BEST").ends_with("normal run=0 accepted=21 rejected=2")
+  })
+}
+
+fn plan_bottles(lots: [Text]) {
+  for lot in lots { expect ask("PLAN {lot} ACME BOTTLE 400").starts_with("OK") }
+}
+
+test "lots from before a notice don't earn reduced inspection, even if they're asked for again" {
+  with_server(() => {
+    plan_bottles(numbered("W", 10))
+    _ = ask("NOTICE ACME CN-17")
+    restart_with(example.file)
+    plan_bottles(["W1"])
+    report(numbered("W", 10), defects: 0)
+    expect ask("SUPPLIER ACME").ends_with("normal run=0 accepted=10 rejected=0")
+    expect ask("PLAN B1 ACME BOTTLE 400")
+      == "OK PLAN B1 inspection=normal sample=50 accept=1 pallets=10 per_pallet=40 pages=1"
+
+    pass_new("ACME", numbered("N", 9))
+    expect ask("SUPPLIER ACME").ends_with("normal run=9 accepted=19 rejected=0")
+    pass_new("ACME", ["LAST"])
+    expect ask("SUPPLIER ACME").ends_with("reduced run=0 accepted=20 rejected=0")
+  })
+}
+
+test "a lot still counts after a repeated notice, or another supplier's" {
+  with_server(() => {
+    pass_new("ACME", numbered("A", 7))
+    plan_bottles(["W1"])
+    expect ask("NOTICE ACME CN-17").ends_with("normal run=0 accepted=7 rejected=0")
+    plan_bottles(["W2"])
+    for notice in ["ACME CN-17", "BEST CN-18"] { expect ask("NOTICE {notice}").starts_with("OK") }
+    report(["W1", "W2"], defects: 0)
+    expect ask("SUPPLIER ACME").ends_with("normal run=1 accepted=9 rejected=0")
+  })
+}
+
+test "tightened lots from before a notice don't end tightened inspection" {
+  with_server(() => {
+    for lot in numbered("BAD", 2) { reject_new("ACME", lot) }
+    plan_bottles(numbered("W", 5))
+    _ = ask("NOTICE ACME CN-17")
+    report(numbered("W", 5), defects: 0)
+    expect ask("SUPPLIER ACME").ends_with("tightened run=0 accepted=5 rejected=2")
+    pass_new("ACME", numbered("N", 5))
+    expect ask("SUPPLIER ACME").ends_with("normal run=0 accepted=10 rejected=2")
+  })
+}
+
+test "lots from before a notice count if they're rejected, but don't keep two rejections apart" {
+  with_server(() => {
+    plan_bottles(numbered("W", 5))
+    reject_new("ACME", "BAD")
+    _ = ask("NOTICE ACME CN-17")
+    report(numbered("W", 4), defects: 0)
+    report(["W5"], defects: 2)
+    expect ask("SUPPLIER ACME").ends_with("tightened run=0 accepted=4 rejected=2")
+  })
+}
+
+test "old lots don't win back reduced inspection, but do count after a rejection on normal" {
+  lots = numbered("W", 30)
+  with_server(() => {
+    plan_bottles(lots[..20])
+    report(lots[..10], defects: 0)
+    reject_new("ACME", "BAD1")
+    report(lots[10..20], defects: 0)
+    expect ask("SUPPLIER ACME").ends_with("normal run=0 accepted=20 rejected=1")
+
+    plan_bottles(lots[20..])
+    pass_new("ACME", numbered("N", 4))
+    reject_new("ACME", "BAD2")
+    report(lots[20..], defects: 0)
+    expect ask("SUPPLIER ACME").ends_with("reduced run=0 accepted=34 rejected=2")
+  })
+}
+
+test "a lot that's planned just as reduced inspection is lost counts exactly if its plan is normal" {
+  requests = [each("RESULT BAD 2", "NOTICE ACME CN-17"), "PLAN R1 ACME BOTTLE 400"]
+  first = each(0, 1)
+  with_server(() => {
+    pass_new("ACME", numbered("A", 10))
+    plan_bottles(["BAD"])
+    replies = simulate(only: [], () => {
+      tasks.map([first, 1 - first], i => ask(requests[i], "scanner-{i}"))
+    })
+
+    expect replies.all(reply => reply.starts_with("OK"))
+
+    // Back on reduced, R1's own level no longer keeps it out of the run.
+    pass_new("ACME", numbered("B", 10))
+    report(["R1"], defects: 0)
+    run = replies.count(reply => reply.starts_with("OK PLAN R1 inspection=normal "))
+    expect ask("SUPPLIER ACME").contains("reduced run={run} accepted=21 ")
   })
 }
