@@ -162,24 +162,26 @@ spec fn State.saved_record(self, supplier: Code) -> Record {
   @suppliers.row(supplier) else Record { standing, accepted: 0, rejected: 0 }
 }
 
-// How many spells have begun since the lot was planned. A code with no lot yet has missed none.
-spec fn State.spells_since_plan(self, code: Code) -> Int {
+// How many setbacks its supplier has had since a lot was planned, or 0 for a code with no lot yet.
+spec fn State.setbacks_since_plan(self, code: Code) -> Int {
   lot = @lots.row(code) else return 0
   @saved_record(lot.supplier).standing.spell - lot.spell
 }
 
-// Tightening a supplier ages all of its lots. So does a critical defect in any of them, even if the
-// supplier is already tightened. Nothing else makes a lot older or newer.
+// Each setback ages all of its supplier's lots. Nothing else makes a lot older or newer.
 spec fn ages_with_its_supplier(code: Code, before: State, after: State) -> Bool {
-  sees_spell_begin = before.lots.row(code) is some(lot)
-    and (tightens(lot.supplier, before, after) or finds_critical(lot.supplier, before, after))
-  spells_begun = if sees_spell_begin { 1 } else { 0 }
-  after.spells_since_plan(code) == before.spells_since_plan(code) + spells_begun
+  sees_setback = before.lots.row(code) is some(lot) and sets_back(lot.supplier, before, after)
+  setbacks = if sees_setback { 1 } else { 0 }
+  after.setbacks_since_plan(code) == before.setbacks_since_plan(code) + setbacks
 }
 
-spec fn tightens(supplier: Code, before: State, after: State) -> Bool {
-  before.saved_record(supplier).standing.level is not :tightened
-    and after.saved_record(supplier).standing.level is :tightened
+// A critical defect or a new notice is a setback even if it leaves the level as it was.
+spec fn sets_back(supplier: Code, before: State, after: State) -> Bool {
+  was = before.saved_record(supplier).standing.level
+  now = after.saved_record(supplier).standing.level
+  now.strictness > was.strictness
+    or finds_critical(supplier, before, after)
+    or has_new_notice(supplier, before, after)
 }
 
 spec fn finds_critical(supplier: Code, before: State, after: State) -> Bool {
@@ -189,6 +191,13 @@ spec fn finds_critical(supplier: Code, before: State, after: State) -> Bool {
       and lot.supplier == supplier
       and lot.defects is some(counts)
       and counts.critical > 0
+  }
+}
+
+spec fn has_new_notice(supplier: Code, before: State, after: State) -> Bool {
+  any notice: Code {
+    before.notices.row((supplier, notice)) is none
+      and after.notices.row((supplier, notice)) is not none
   }
 }
 
@@ -259,12 +268,15 @@ pub fn State.report(edit self, code: Code, defects: Counts) -> Verdict fails Ref
     standing.level is :tightened and standing.run == 0
   }
 
-  // A lot that was waiting when a spell began eases no one's inspection, and lengthens no run.
-  claim if (old self).spells_since_plan(code) > 0 {
+  // A lot that waited through a setback eases no one's inspection, and lengthens no run. Passing it
+  // doesn't move a standing at all, so it can't keep two rejections apart either.
+  claim if (old self).setbacks_since_plan(code) > 0 {
     every supplier: Code {
       was = (old self).saved_record(supplier).standing
       now = @saved_record(supplier).standing
-      now.level.strictness >= was.level.strictness and now.run <= was.run
+      now.level.strictness >= was.level.strictness
+        and now.run <= was.run
+        and if succeeds and result is :accepted { now == was }
     }
   }
 

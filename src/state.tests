@@ -129,7 +129,7 @@ test "a notice has to start its own supplier over, just once, and keep its total
 
 // ## Lots that wait for their results
 
-data WaitingLot { code: Code, level: Level, predates_spell: Bool = false }
+data WaitingLot { code: Code, level: Level, predates_setback: Bool = false }
 
 // Takes one supplier's lots through the real state, and through the model beside it.
 data Dock {
@@ -163,13 +163,18 @@ table counts_for(verdict: Verdict) -> Counts {
 fn Dock.report(edit self, at: Int, verdict: Verdict) {
   lot = @waiting.remove(at)
   expect @state.report(lot.code, counts_for(verdict)) == verdict
-  if lot.predates_spell and verdict is :accepted { return }
+  if lot.predates_setback and verdict is :accepted { return }
 
-  was_tightened = @model.level is :tightened
+  was = @model.level
   @model.add(lot.level, verdict)
-  if verdict is :rejected(:critical) or (@model.level is :tightened and not was_tightened) {
-    for edit other in @waiting { other.predates_spell = true }
-  }
+  begins_spell =
+    verdict is :rejected(:critical) or (@model.level is :tightened and was is not :tightened)
+  loses_reduced = was is :reduced and @model.level is not :reduced
+  if begins_spell or loses_reduced { @set_back() }
+}
+
+fn Dock.set_back(edit self) {
+  for edit lot in @waiting { lot.predates_setback = true }
 }
 
 // There are few enough that they're often repeated.
@@ -178,7 +183,10 @@ type NoticeNumber = Int where 1 <= it <= 6
 fn Dock.enter_notice(edit self, number: NoticeNumber) {
   record = @state.enter_notice("ACME", "CN-{number}")
   expect record == @state.record("ACME")
-  if @notices.add(number) { @model.add_notice() }
+  if @notices.add(number) {
+    @model.add_notice()
+    @set_back()
+  }
 }
 
 type Step =
@@ -204,7 +212,7 @@ fn Dock.take_step(edit self, step: Step) {
   }
 }
 
-test "however long lots wait, only those planned since the latest spell began count for a supplier" (
+test "however long lots wait, only those planned since the latest setback count for a supplier" (
   steps: List<(Step, RunLength)>,
 ) {
   var dock = Dock { tables: example.load() }

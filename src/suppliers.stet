@@ -148,17 +148,12 @@ pub proof fn notice_begins_a_history(standing: Standing) {
 
 // Every verdict that counted, oldest first, and how many of them came before the present level
 // or the latest notice.
-pub spec data History {
-  level: Level,
-  verdicts: List<Verdict>,
-  level_began: Int,
-  times_tightened: Int,
-}
+pub spec data History { level: Level, verdicts: List<Verdict>, level_began: Int, setbacks: Int }
 
 spec fn History.after(self, outcome: Outcome) -> History {
   was_easier = (outcome.level, @level) is (:reduced, :normal | :tightened) | (:normal, :tightened)
-  predates_spell = outcome.spell < @times_tightened
-  if (was_easier or predates_spell) and outcome.verdict is :accepted { return self }
+  predates_setback = outcome.spell < @setbacks
+  if (was_easier or predates_setback) and outcome.verdict is :accepted { return self }
 
   verdicts = @verdicts + [outcome.verdict]
   at_this_level = verdicts.size - @level_began
@@ -173,11 +168,12 @@ spec fn History.after(self, outcome: Outcome) -> History {
   }
 
   begins_spell = is_critical or (level != @level and level is :tightened)
+  loses_reduced = @level is :reduced and level is not :reduced
   History {
     level,
     verdicts,
     level_began: if level == @level { @level_began } else { verdicts.size },
-    times_tightened: @times_tightened + if begins_spell { 1 } else { 0 },
+    setbacks: @setbacks + if begins_spell or loses_reduced { 1 } else { 0 },
   }
 }
 
@@ -186,6 +182,7 @@ spec fn History.after_notice(self) -> History {
     ..self,
     level: if @level is :reduced { :normal } else { @level },
     level_began: @verdicts.size,
+    setbacks: @setbacks + 1,
   }
 }
 
@@ -198,7 +195,7 @@ pub spec fn Standing.agrees_with(self, history: History) -> Bool {
   run_began = history.verdicts.size - @run
   last_rejection = run_began - @before_notice - 1
   @level == history.level
-    and @spell == history.times_tightened
+    and @spell == history.setbacks
     and 0 <= history.level_began <= run_began
     and ends_in_good_run(history.verdicts, @before_notice + @run)
     and if @follows_rejection {
@@ -216,7 +213,7 @@ pub proof fn new_standing_agrees_with_table() {
     level: :normal,
     verdicts: [],
     level_began: 0,
-    times_tightened: 0,
+    setbacks: 0,
   })
 }
 
