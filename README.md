@@ -1,6 +1,6 @@
 # How Many to Inspect
 
-A UDP server that tells a receiving dock how many cartons to sample, and which. It judges each lot by the critical, major and minor defects found, and tightens or eases inspection as each supplier's record changes. A supplier that sends a change notice has to earn reduced inspection afresh.
+A UDP server that tells a receiving dock how many cartons to sample, and which. It judges each lot by the critical, major and minor defects found, and tightens or eases inspection as each supplier's record changes. A supplier that sends a change notice has to earn reduced inspection afresh, with new lots.
 
 ## Running it
 
@@ -32,7 +32,7 @@ Picks are random, so yours will differ. **Keep the port on a trusted network.** 
 
 **After the first start, set `DATA_THERE=1`** in the server's environment. Otherwise a wrong or unmounted `--data` starts it with no lots, and with every supplier on normal inspection.
 
-An earlier version's data opens as it is, with no notices. If that version didn't grade defects, its counts are read as major defects, and each lot's `accept_total` is its `accept`. If it didn't save spells of tightened inspection, its waiting lots count as before until their supplier's next spell begins. **Take a backup before you upgrade,** since a version that didn't take notices refuses the data once this one has saved a notice, and one that didn't grade defects does once this one has saved a plan or a result.
+An earlier version's data opens as it is. If that version didn't grade defects, its counts are read as major defects, and each lot's `accept_total` is its `accept`. **Its waiting lots count as they did before, until their supplier's next notice, spell or loss of reduced inspection** (see Switching). So a lot that had already waited through one of those may still ease inspection. **Take a backup before you upgrade,** since a version that didn't take notices refuses the data once this one has saved a notice, and one that didn't grade defects does once this one has saved a plan or a result.
 
 ## The protocol
 A request is one datagram of words, at most 1,200 bytes, and so is its reply. **Any request is safe to repeat,** so a scanner that hears nothing just sends it again. A reply repeats its request's first two words, so that a late one can be recognized.
@@ -88,7 +88,9 @@ A new supplier starts on normal inspection.
 | any | tightened | 1 lot with a critical defect |
 | reduced | normal | a new change notice |
 
-A spell of tightened inspection begins when a supplier moves onto it, and at each lot with a critical defect, even if the supplier is already tightened. A rejected lot always counts. An accepted one adds only to the totals if it was planned before its supplier's latest spell began, or at an easier level than the supplier is now on.
+A spell of tightened inspection begins when a supplier moves onto it, and at each lot with a critical defect, even if the supplier is already tightened. A supplier has a *setback* when a spell begins, when it has a new notice, and when it loses reduced inspection. A repeated notice isn't one, and nor is a rejection that leaves the level as it was, unless it's for a critical defect.
+
+**An accepted lot adds only to the totals if it was first planned before its supplier's latest setback,** or at an easier level than the supplier is now on. It isn't in any run, or among the five within which two rejections tighten inspection. A rejected lot always counts, and every lot keeps its plan and verdict.
 
 A new notice sets the supplier's run to 0 at any level, and leaves its totals and its lots alone. **It doesn't end tightened inspection,** whose five lots begin again, and two rejections within five lots tighten inspection even with a notice between them.
 
@@ -115,7 +117,7 @@ The proofs cover a request from when its words have been read to the text of its
 **Notices**
 - A new notice is saved, and leaves its supplier with a run of 0, on normal inspection unless it was tightened. It never eases inspection, and changes no lot, no totals and no other supplier.
 - A notice that its supplier already has changes nothing.
-- After a new notice, its supplier only reaches reduced inspection once ten more of its lots have been accepted in a row. They may have been planned before the notice.
+- After a new notice, its supplier only reaches reduced inspection once ten more of its lots have been accepted in a row.
 - `NOTICE` enters only the notice that it names, for the supplier that it names. No other request enters one, but that isn't proved of `PLAN` and `RESULT`.
 
 **Replies**
@@ -126,11 +128,11 @@ The proofs cover a request from when its words have been read to the text of its
 **Switching**
 - Through any sequence of results and notices, a supplier's level moves exactly as the Switching section above says.
 - The first report of a critical defect leaves the lot's supplier on tightened inspection, with a run of 0.
-- Once a supplier moves onto tightened inspection, or has such a report, none of its lots that were already planned can ever ease inspection or lengthen a run. This doesn't cover a tightening under an earlier version that didn't save spells.
+- Once a supplier has a setback, none of its lots that were already planned can ever ease inspection or lengthen a run, and passing one leaves its standing just as it was. This doesn't cover a setback that an earlier version didn't count.
 
 **Every save** is proved to keep these rules, and is also checked against them as the server runs:
-- A saved lot's plan, picks and spell never change, nor does its result once it has one.
-- A new lot has no result, and is marked with its supplier's level and latest spell of tightened inspection.
+- A saved lot's plan, picks and count of setbacks never change, nor does its result once it has one.
+- A new lot has no result, and is marked with its supplier's level and setbacks so far.
 - A saved notice is never removed.
 - A supplier's totals change only with its lots' results, and its standing only with those and its new notices, as they dictate. The rules look at what a save changes, and don't recount older records.
 

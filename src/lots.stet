@@ -21,7 +21,7 @@ pub type Lot {
   pub readonly plan: Plan,
   pub readonly picks: List<Pick>,
   pub readonly defects: Counts? = none,  // none until the result is reported
-  pub readonly spell: Spell = 0,         // its supplier's latest when it was planned
+  pub readonly spell: Spell = 0,         // its supplier's setbacks when it was planned
 }
 
 pub Lot is store.Row

@@ -4,19 +4,18 @@ import ./switching_model { Model, RunLength }
 
 // ## Breaking the rules in `State.rules` on purpose, which no request does
 
-fn bottles(level: Level = :normal, seed: u64 = 1, spell: Size = 0) -> Lot {
+fn bottles(level: Level = :normal, seed: u64 = 1, spell: Size = 1) -> Lot {
   delivery = Delivery { supplier: "ACME", item: "BOTTLE", cartons: 200 }
   Lot(delivery, Standing { level, spell }, example.load(), seed)
 }
 
-// Returns the rule that an edit breaks, of a state that has ACME's lots OPEN, JUDGED and PASSED,
-// and its notice OLD.
+// Returns the rule that an edit breaks, of a state that has ACME's notice OLD, and then its lots
+// OPEN, JUDGED and PASSED.
 fn rule_broken_by(make_edit: fn(edit State) fails Refusal) -> Text? {
   var before = State {}
-  for code in ["OPEN", "JUDGED"] { before.lots.insert(code, bottles()) }
-  _ = before.report("JUDGED", Counts.single(5))
   _ = before.enter_notice("ACME", "OLD")
-  before.lots.insert("PASSED", bottles())
+  for code in ["OPEN", "JUDGED", "PASSED"] { before.lots.insert(code, bottles()) }
+  _ = before.report("JUDGED", Counts.single(5))
   _ = before.report("PASSED", Counts.single(0))
 
   var after = copy before, tx = saved_state.fake_tx("", Moment.epoch())
@@ -57,7 +56,7 @@ test "a new lot can't choose its own level, or arrive with a result" {
 }
 
 test "a lot can't be made to look newer than it is" {
-  newer = bottles(spell: 1)
+  newer = bottles(spell: 2)
   expect level_rule == rule_broken_by(state => state.lots.put("NEW", newer))
   expect lot_rule == rule_broken_by(state => state.lots.put("OPEN", newer))
 }
@@ -66,7 +65,7 @@ test "a lot can't be made to look newer than it is" {
 fn State.reject_and_count(edit self, supplier: Code, verdicts: [Verdict]) {
   @lots.put("OPEN", bottles().with_result(Counts.single(9)))
   for verdict in verdicts {
-    @suppliers.put(supplier, @record(supplier).after(Outcome { level: :normal, spell: 0, verdict }))
+    @suppliers.put(supplier, @record(supplier).after(Outcome { level: :normal, spell: 1, verdict }))
   }
 }
 

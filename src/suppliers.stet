@@ -5,21 +5,22 @@ const rejection_window = 5  // Two rejections within this many lots tighten insp
 const run_to_normal = 5
 const run_to_reduced = 10
 
-// A supplier's spells of tightened inspection are numbered from 1, and 0 is the time before them.
-// Data that was saved without spells reads as 0 too, so its lots count until the next one begins.
+// How many setbacks a supplier has had. One comes with each spell of tightened inspection, new
+// notice and loss of reduced inspection. Earlier servers counted only spells, or nothing, so the
+// lots that they left waiting count until the next setback.
 pub type Spell = Size
 
 pub data Standing {
   level: Level = :normal,
   run: Size = 0,                    // lots accepted since a rejection, notice or change of level
   follows_rejection: Bool = false,  // whether a rejection began the run, leaving notices aside
-  spell: Spell = 0,                 // the latest to begin, whether or not it has ended
+  spell: Spell = 0,                 // its setbacks so far
   before_notice: Size = 0,          // lots accepted between that rejection and the latest notice
 }
 
 pub data Record { standing: Standing = Standing {}, accepted: Size = 0, rejected: Size = 0 }
 
-// A lot's verdict, and its supplier's level and latest spell when it was planned.
+// A lot's verdict, and its supplier's level and setbacks when it was planned.
 pub data Outcome { level: Level, spell: Spell, verdict: Verdict }
 
 // The verdict's own total has risen by one, and the standing has moved by the switching rule.
@@ -55,7 +56,8 @@ pub fn Standing.after(self, outcome: Outcome) -> Standing {
     }
     :rejected(:major | :total) => @after_rejection()
 
-    // The lot was planned before inspection got stricter, so passing says too little to count.
+    // The lot was planned before a setback, so passing says too little to count. Its level shows
+    // that even if an earlier server didn't count the setback.
     :accepted if outcome.level.strictness < @level.strictness => self
     :accepted if outcome.spell < @spell => self
     :accepted => @after_acceptance()
@@ -65,8 +67,8 @@ pub fn Standing.after(self, outcome: Outcome) -> Standing {
 fn Standing.after_rejection(self) -> Standing {
   is_second = @follows_rejection and @before_notice + @run + 2 <= rejection_window
   level: Level = if is_second or @level is :tightened { :tightened } else { :normal }
-  begins_spell = level is :tightened and @level is not :tightened
-  Standing { level, follows_rejection: true, spell: if begins_spell { @spell + 1 } else { @spell } }
+  is_setback = level.strictness > @level.strictness
+  Standing { level, follows_rejection: true, spell: if is_setback { @spell + 1 } else { @spell } }
 }
 
 fn Standing.after_acceptance(self) -> Standing {
@@ -87,6 +89,7 @@ pub fn Standing.after_notice(self) -> Standing {
     ..self,
     level: if @level is :tightened { :tightened } else { :normal },
     run: 0,
+    spell: @spell + 1,
     before_notice: if @follows_rejection { @before_notice + @run } else { 0 },
   }
 }
