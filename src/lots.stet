@@ -4,7 +4,7 @@ import server/store
 import ./picks { Layout, Pick }
 import ./plans { Counts, Level, Plan }
 import ./refusal { Refusal }
-import ./suppliers { Spell, Standing }
+import ./suppliers { Setbacks, Standing }
 import ./tables { Tables }
 import ./units { Cartons, Code }
 
@@ -21,10 +21,10 @@ pub type Lot {
   pub readonly plan: Plan,
   pub readonly picks: List<Pick>,
   pub readonly defects: Counts? = none,  // none until the result is reported
-  pub readonly spell: Spell = 0,         // its supplier's setbacks when it was planned
+  pub readonly setbacks: Setbacks = 0,   // its supplier's setbacks when it was planned
 }
 
-pub Lot is store.Row
+pub Lot is store.Row { setbacks as "spell" }
 
 pub spec fn Lot.has_whole_sample(self) -> Bool {
   @picks.size == @plan.sample
@@ -53,12 +53,12 @@ pub fn Lot.new(delivery: Delivery, standing: Standing, tables: Tables, seed: u64
   claim succeeds == tables.covers(delivery.item, delivery.cartons)
   claim if succeeds {
     result.level == standing.level
-      and result.spell == standing.spell
+      and result.setbacks == standing.setbacks
       and result.is_planned_for(delivery, tables)
   }
 
   Delivery { supplier, item, cartons, per_pallet } = delivery
-  Standing { level, spell, .. } = standing
+  Standing { level, setbacks, .. } = standing
   plan = tables.plan(item, cartons, level)
   layout = Layout { cartons, per_pallet: per_pallet else tables.item(item).cartons_per_pallet }
   var rng = random.new(seed)
@@ -67,7 +67,7 @@ pub fn Lot.new(delivery: Delivery, standing: Standing, tables: Tables, seed: u64
     item,
     layout,
     level,
-    spell,
+    setbacks,
     plan,
     picks: picks.draw(layout, plan.sample, edit rng),
   }

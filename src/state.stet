@@ -29,7 +29,7 @@ pub State is saved_state.Stored {
     proved require keeps_lots
 
     keeps_levels = tx.keeps_rule(
-      "a lot starts open, at its supplier's level and spell",
+      "a lot starts open, at its supplier's level and setbacks",
       new_lots_are_fair(before, after),
     )
     proved require keeps_levels
@@ -70,7 +70,7 @@ fn is_kept(before: Lot?, after: Lot?) -> Bool {
     and later.item == earlier.item
     and later.layout == earlier.layout
     and later.level == earlier.level
-    and later.spell == earlier.spell
+    and later.setbacks == earlier.setbacks
     and later.plan == earlier.plan
     and later.picks == earlier.picks
 }
@@ -79,7 +79,7 @@ fn new_lots_are_fair(before: State, after: State) -> Bool {
   after.lots.all_changes(before.lots, (_, earlier, later) => {
     (none, some(lot)) = (earlier, later) else return true
     standing = before.record(lot.supplier).standing
-    lot.defects is none and lot.level == standing.level and lot.spell == standing.spell
+    lot.defects is none and lot.level == standing.level and lot.setbacks == standing.setbacks
   })
 }
 
@@ -108,7 +108,7 @@ fn standings_follow_events(before: State, after: State) -> Bool {
   results_move_standings = after.lots.all_changes(before.lots, (_, _, later) => {
     lot = later else return true
     verdict = verdict_of(lot) else return true
-    outcome = Outcome { level: lot.level, spell: lot.spell, verdict }
+    outcome = Outcome { level: lot.level, setbacks: lot.setbacks, verdict }
     after.record(lot.supplier).standing == before.record(lot.supplier).standing.after(outcome)
   })
 
@@ -158,14 +158,14 @@ pub fn State.record(self, supplier: Code) -> Record {
 
 // A supplier has a blank record, on normal inspection, until its first result or notice.
 spec fn State.saved_record(self, supplier: Code) -> Record {
-  standing = Standing { level: :normal, run: 0, follows_rejection: false, spell: 0 }
+  standing = Standing { level: :normal, run: 0, follows_rejection: false, setbacks: 0 }
   @suppliers.row(supplier) else Record { standing, accepted: 0, rejected: 0 }
 }
 
 // How many setbacks its supplier has had since a lot was planned, or 0 for a code with no lot yet.
 spec fn State.setbacks_since_plan(self, code: Code) -> Int {
   lot = @lots.row(code) else return 0
-  @saved_record(lot.supplier).standing.spell - lot.spell
+  @saved_record(lot.supplier).standing.setbacks - lot.setbacks
 }
 
 // Each setback ages all of its supplier's lots. Nothing else makes a lot older or newer.
@@ -222,7 +222,7 @@ pub fn State.plan_lot(edit self, code: Code, delivery: Delivery, tables: Tables,
   claim if is_new and succeeds {
     standing = (old self).saved_record(delivery.supplier).standing
     result.level == standing.level
-      and result.spell == standing.spell
+      and result.setbacks == standing.setbacks
       and result.is_planned_for(delivery, tables)
   }
 
@@ -255,7 +255,7 @@ pub fn State.report(edit self, code: Code, defects: Counts) -> Verdict fails Ref
   // Only a lot's first result is counted, and only for that lot's supplier.
   claim if succeeds and planned is some(first) and first.defects is none {
     earlier = (old self).saved_record(first.supplier)
-    outcome = Outcome { level: first.level, spell: first.spell, verdict: result }
+    outcome = Outcome { level: first.level, setbacks: first.setbacks, verdict: result }
     @saved_record(first.supplier).follows(earlier, outcome)
       and @suppliers.differs_only_at(old @suppliers, first.supplier)
   } else {
@@ -288,7 +288,8 @@ pub fn State.report(edit self, code: Code, defects: Counts) -> Verdict fails Ref
   }
 
   @lots.put(code, lot.with_result(defects))
-  record = @record(lot.supplier).after(Outcome { level: lot.level, spell: lot.spell, verdict })
+  record =
+    @record(lot.supplier).after(Outcome { level: lot.level, setbacks: lot.setbacks, verdict })
   @suppliers.put(lot.supplier, record)
   verdict
 }

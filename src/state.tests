@@ -4,9 +4,9 @@ import ./switching_model { Model, RunLength }
 
 // ## Breaking the rules in `State.rules` on purpose, which no request does
 
-fn bottles(level: Level = :normal, seed: u64 = 1, spell: Size = 1) -> Lot {
+fn bottles(level: Level = :normal, seed: u64 = 1, setbacks: Size = 1) -> Lot {
   delivery = Delivery { supplier: "ACME", item: "BOTTLE", cartons: 200 }
-  Lot(delivery, Standing { level, spell }, example.load(), seed)
+  Lot(delivery, Standing { level, setbacks }, example.load(), seed)
 }
 
 // Returns the rule that an edit breaks, of a state that has ACME's notice OLD, and then its lots
@@ -25,7 +25,7 @@ fn rule_broken_by(make_edit: fn(edit State) fails Refusal) -> Text? {
 }
 
 const lot_rule = "a lot keeps its first plan, picks and result"
-const level_rule = "a lot starts open, at its supplier's level and spell"
+const level_rule = "a lot starts open, at its supplier's level and setbacks"
 const totals_rule = "a supplier's totals count its verdicts"
 const standing_rule = "a standing follows the results and notices"
 const notice_rule = "a notice is never forgotten"
@@ -56,7 +56,7 @@ test "a new lot can't choose its own level, or arrive with a result" {
 }
 
 test "a lot can't be made to look newer than it is" {
-  newer = bottles(spell: 2)
+  newer = bottles(setbacks: 2)
   expect level_rule == rule_broken_by(state => state.lots.put("NEW", newer))
   expect lot_rule == rule_broken_by(state => state.lots.put("OPEN", newer))
 }
@@ -65,7 +65,8 @@ test "a lot can't be made to look newer than it is" {
 fn State.reject_and_count(edit self, supplier: Code, verdicts: [Verdict]) {
   @lots.put("OPEN", bottles().with_result(Counts.single(9)))
   for verdict in verdicts {
-    @suppliers.put(supplier, @record(supplier).after(Outcome { level: :normal, spell: 1, verdict }))
+    @suppliers.put(supplier, @record(supplier)
+      .after(Outcome { level: :normal, setbacks: 1, verdict }))
   }
 }
 

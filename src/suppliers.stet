@@ -1,4 +1,5 @@
 // A supplier's record, and the switching rules that move it between levels of inspection.
+import bytes { Bytes }
 import ./plans { Level, Verdict }
 
 const rejection_window = 5  // Two rejections within this many lots tighten inspection.
@@ -8,20 +9,22 @@ const run_to_reduced = 10
 // How many setbacks a supplier has had. One comes with each spell of tightened inspection, new
 // notice and loss of reduced inspection. Earlier servers counted only spells, or nothing, so the
 // lots that they left waiting count until the next setback.
-pub type Spell = Size
+pub type Setbacks = Size
 
 pub data Standing {
   level: Level = :normal,
   run: Size = 0,                    // lots accepted since a rejection, notice or change of level
   follows_rejection: Bool = false,  // whether a rejection began the run, leaving notices aside
-  spell: Spell = 0,                 // its setbacks so far
+  setbacks: Setbacks = 0,           // how many it has had so far
   before_notice: Size = 0,          // lots accepted between that rejection and the latest notice
 }
+
+pub Standing is Bytes { setbacks as "spell" }
 
 pub data Record { standing: Standing = Standing {}, accepted: Size = 0, rejected: Size = 0 }
 
 // A lot's verdict, and its supplier's level and setbacks when it was planned.
-pub data Outcome { level: Level, spell: Spell, verdict: Verdict }
+pub data Outcome { level: Level, setbacks: Setbacks, verdict: Verdict }
 
 // The verdict's own total has risen by one, and the standing has moved by the switching rule.
 pub spec fn Record.follows(self, earlier: Record, outcome: Outcome) -> Bool {
@@ -45,21 +48,21 @@ pub fn Standing.after(self, outcome: Outcome) -> Standing {
   claim if outcome.verdict is :accepted { result.level.strictness <= @level.strictness }
   claim if outcome.verdict is :rejected(_) { result.level is not :reduced }
   claim if outcome.verdict is :rejected(:critical) {
-    result.level is :tightened and result.run == 0 and result.spell == @spell + 1
+    result.level is :tightened and result.run == 0 and result.setbacks == @setbacks + 1
   }
 
   match outcome.verdict {
     :rejected(:critical) => Standing {
       level: :tightened,
       follows_rejection: true,
-      spell: @spell + 1,
+      setbacks: @setbacks + 1,
     }
     :rejected(:major | :total) => @after_rejection()
 
     // The lot was planned before a setback, so passing says too little to count. Its level shows
     // that even if an earlier server didn't count the setback.
     :accepted if outcome.level.strictness < @level.strictness => self
-    :accepted if outcome.spell < @spell => self
+    :accepted if outcome.setbacks < @setbacks => self
     :accepted => @after_acceptance()
   }
 }
@@ -68,14 +71,18 @@ fn Standing.after_rejection(self) -> Standing {
   is_second = @follows_rejection and @before_notice + @run + 2 <= rejection_window
   level: Level = if is_second or @level is :tightened { :tightened } else { :normal }
   is_setback = level.strictness > @level.strictness
-  Standing { level, follows_rejection: true, spell: if is_setback { @spell + 1 } else { @spell } }
+  Standing {
+    level,
+    follows_rejection: true,
+    setbacks: if is_setback { @setbacks + 1 } else { @setbacks },
+  }
 }
 
 fn Standing.after_acceptance(self) -> Standing {
   run = @run + 1
   match @level {
-    :tightened if run >= run_to_normal => Standing { level: :normal, spell: @spell }
-    :normal if run >= run_to_reduced => Standing { level: :reduced, spell: @spell }
+    :tightened if run >= run_to_normal => Standing { level: :normal, setbacks: @setbacks }
+    :normal if run >= run_to_reduced => Standing { level: :reduced, setbacks: @setbacks }
     else => Standing { ..self, run }
   }
 }
@@ -89,7 +96,7 @@ pub fn Standing.after_notice(self) -> Standing {
     ..self,
     level: if @level is :tightened { :tightened } else { :normal },
     run: 0,
-    spell: @spell + 1,
+    setbacks: @setbacks + 1,
     before_notice: if @follows_rejection { @before_notice + @run } else { 0 },
   }
 }
@@ -115,7 +122,7 @@ pub proof fn new_standing_has_no_history() { claim Standing {}.sums_up([]) }
 
 pub proof fn switching_follows_history(standing: Standing, earlier: [Verdict], outcome: Outcome) {
   require standing.sums_up(earlier)
-  require standing.spell < (1 << 56)  // or the next spell's number would overflow
+  require standing.setbacks < (1 << 56)  // or the next one would overflow
 
   spec next = standing.after(outcome)
   spec verdicts = earlier + [outcome.verdict]
@@ -155,7 +162,7 @@ pub spec data History { level: Level, verdicts: List<Verdict>, level_began: Int,
 
 spec fn History.after(self, outcome: Outcome) -> History {
   was_easier = (outcome.level, @level) is (:reduced, :normal | :tightened) | (:normal, :tightened)
-  predates_setback = outcome.spell < @setbacks
+  predates_setback = outcome.setbacks < @setbacks
   if (was_easier or predates_setback) and outcome.verdict is :accepted { return self }
 
   verdicts = @verdicts + [outcome.verdict]
@@ -198,7 +205,7 @@ pub spec fn Standing.agrees_with(self, history: History) -> Bool {
   run_began = history.verdicts.size - @run
   last_rejection = run_began - @before_notice - 1
   @level == history.level
-    and @spell == history.setbacks
+    and @setbacks == history.setbacks
     and 0 <= history.level_began <= run_began
     and ends_in_good_run(history.verdicts, @before_notice + @run)
     and if @follows_rejection {

@@ -11,7 +11,8 @@ fn standing_after(lots: Str) -> Standing {
     }
 
     verdict: Verdict = if mark == 'X' { :rejected(:major) } else { :accepted }
-    standing = standing.after(Outcome { level: standing.level, spell: standing.spell, verdict })
+    standing =
+      standing.after(Outcome { level: standing.level, setbacks: standing.setbacks, verdict })
   }
 
   standing
@@ -36,8 +37,9 @@ test "ten in a row at normal earn reduced inspection, and one rejection ends it"
 
 test "a lot from an easier level counts against a supplier, but not for it" {
   tightened = standing_after("XX....")
-  expect tightened.after(Outcome { level: :normal, spell: 1, verdict: :accepted }) == tightened
-  expect tightened.after(Outcome { level: :normal, spell: 1, verdict: :rejected(:major) }).run == 0
+  expect tightened.after(Outcome { level: :normal, setbacks: 1, verdict: :accepted }) == tightened
+  expect tightened.after(Outcome { level: :normal, setbacks: 1, verdict: :rejected(:major) }).run
+    == 0
 }
 
 test "after a notice, reduced inspection takes ten more accepted lots" {
@@ -63,7 +65,7 @@ test "the standing agrees with a look back at the whole history" (
   var standing = Standing {}, model = Model {}
   for (level, verdict, length, ends_in_notice) in runs {
     for _ in 0..length {
-      standing = standing.after(Outcome { level, spell: standing.spell, verdict })
+      standing = standing.after(Outcome { level, setbacks: standing.setbacks, verdict })
       model.add(level, verdict)
       expect standing.level == model.level
     }
