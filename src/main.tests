@@ -1,8 +1,9 @@
 // These tests run the real main on a simulated network, disk and clock.
+import sim
 import tasks
 import server/scenarios {
-  checkpoint, power_loss, run_command, send_sigterm, set_disk_fault, start, udp_connect_to,
-  write_bytes, write_file,
+  checkpoint, day, main_host, power_loss, read_file_bytes, run_command, send_sigterm,
+  set_disk_fault, start, udp_connect_to, wait, write_bytes, write_file,
 }
 import ./example
 
@@ -1230,5 +1231,87 @@ test "a lot that's planned just as reduced inspection is lost counts exactly if 
     report(["R1"], defects: 0)
     run = replies.count(reply => reply.starts_with("OK PLAN R1 inspection=normal "))
     expect ask("SUPPLIER ACME").contains("reduced run={run} accepted=21 ")
+  })
+}
+
+// ## Saved lots and notices that can't be read
+
+// The server reads both ends of a file as it starts, so these keep ACME's rows away from them.
+fn save_other_rows() {
+  for supplier in ["ABLE", "ZINC"] {
+    for lot in numbered(supplier, 4) { _ = ask("PLAN {lot} {supplier} BOTTLE 10000") }
+    for number in numbered("", 40) { _ = ask("NOTICE {supplier} {number.pad_end(40, 'X')}") }
+  }
+}
+
+// The scenario is given the name of a file that holds ACME's notice CN-17, and its later lots OPEN
+// and PASSED. The server has just started, so it hasn't read them yet.
+fn with_filed_rows(scenario: fn(Str)) {
+  sim.allow_panics(1000)  // That's how the store ends a task whose row it can't read.
+  with_server(() => {
+    save_other_rows()
+    _ = ask("NOTICE ACME CN-17")
+    _ = ask("PLAN OPEN ACME BOTTLE 10000")
+    pass_new("ACME", ["PASSED"])
+
+    wait(day)  // In this time, the store moves its rows from the journal to a file.
+    restart_with(example.file)
+    files = main_host().edit_disk(disk => disk.files.keys())
+    scenario(files.first_where(name => name.ends_with(".table")) else panic("there's no file"))
+  })
+}
+
+fn contents_of(file: Str) -> List<u8> { read_file_bytes(file) else panic("there's no such file") }
+
+fn flip_bit(file: Str, at: Size) {
+  var bytes = contents_of(file)
+  bytes[at] ^= 1
+  write_file(file, bytes)
+}
+
+// Damages the row that holds the text while `scenario` runs, and then mends it.
+fn while_damaged(file: Str, text: Str, scenario: fn()) {
+  at = contents_of(file).find_bytes(text) else panic("the text isn't in the file")
+  flip_bit(file, at)
+  restart_with(example.file)
+  scenario()
+  flip_bit(file, at)
+  restart_with(example.file)
+}
+
+test "a damaged lot gets try_again and is left as it was, while other lots are served" {
+  with_filed_rows(file => {
+    while_damaged(file, "OPEN", () => {
+      for details in ["0", "critical=1 major=0 minor=0"] {
+        expect ask("RESULT OPEN {details}") == "ERR RESULT OPEN try_again"
+      }
+
+      for details in ["ACME BOTTLE 10000", "BEST CAP 5"] {
+        expect ask("PLAN OPEN {details}") == "ERR PLAN OPEN try_again"
+      }
+
+      expect ask("LOT OPEN") == "ERR LOT OPEN try_again"
+      expect ask("RESULT ABLE1 0").ends_with("verdict=accepted")
+      pass_new("ACME", ["NEW"])
+    })
+
+    expect ask("LOT OPEN")
+      == "OK LOT OPEN supplier=ACME item=BOTTLE cartons=10000 inspection=normal verdict=open"
+    report(["OPEN", "OPEN"], defects: 0)
+    expect ask("SUPPLIER ACME").ends_with("normal run=3 accepted=3 rejected=0")
+  })
+}
+
+test "a damaged notice gets try_again and isn't taken for a new one, and the log says why" {
+  with_filed_rows(file => {
+    while_damaged(file, "CN-17", () => {
+      since = checkpoint()
+      expect ask("NOTICE ACME CN-17") == "ERR NOTICE ACME try_again"
+      expect since.log_lines().any(line => line.contains("ACME") and line.contains("damaged"))
+      expect ask("SUPPLIER ACME").ends_with("normal run=1 accepted=1 rejected=0")
+    })
+
+    report(["OPEN"], defects: 0)
+    expect ask("NOTICE ACME CN-17").ends_with("normal run=2 accepted=2 rejected=0")
   })
 }
