@@ -6,6 +6,7 @@ import server/scenarios {
   set_disk_fault, start, udp_connect_to, wait, write_bytes, write_file,
 }
 import ./example
+import ./protocol
 
 with scenarios
 
@@ -1313,5 +1314,71 @@ test "a damaged notice gets try_again and isn't taken for a new one, and the log
 
     report(["OPEN"], defects: 0)
     expect ask("NOTICE ACME CN-17").ends_with("normal run=2 accepted=2 rejected=0")
+  })
+}
+
+// Requests that change nothing, unless a filed lot or notice is taken for a new one.
+fn requests_for(verb: protocol.Verb) -> List<Text> {
+  match verb {
+    :plan => ["PLAN OPEN ACME BOTTLE 10000", "PLAN PASSED BEST CAP 5"]
+    :picks => ["PICKS OPEN 2"]
+    :result => ["RESULT PASSED 0", "RESULT PASSED critical=1 major=0 minor=0"]
+    :lot => ["LOT OPEN", "LOT PASSED"]
+    :supplier => ["SUPPLIER ACME"]
+    :notice => ["NOTICE ACME CN-17"]
+  }
+}
+
+fn send_every_verb() -> List<Text> {
+  tasks.map(
+    protocol.Verb.all.flat_map(requests_for),
+    request => ask(request, "sender of {request}"),
+  )
+}
+
+// Expects each reply to be the usual one or try_again, and returns the verbs that got try_again.
+fn verbs_put_off(replies: [Text], usual: [Text]) -> List<Text> {
+  var verbs = List<Text>()
+  for i, reply in replies {
+    if reply == usual[i] { continue }
+    words = usual[i].words().list()
+    expect reply == "ERR {words[1]} {words[2]} try_again"
+    verbs.push(words[1])
+  }
+
+  verbs
+}
+
+test "wherever a file is damaged, each request gets its usual reply or try_again, and no more" {
+  with_filed_rows(file => {
+    usual = send_every_verb()
+    var put_off = Set<Text>()
+    send_sigterm()
+    for at in 0..contents_of(file).size by 250 {
+      flip_bit(file, at)
+      since = checkpoint()
+      start([])
+
+      // If the server meets the damage as it starts, it refuses the data.
+      if since.exit_codes() != [4] {
+        put_off.extend(verbs_put_off(send_every_verb(), usual))
+        send_sigterm()
+      }
+
+      flip_bit(file, at)
+    }
+
+    expect put_off == Set.of(["PLAN", "PICKS", "RESULT", "LOT", "NOTICE"])
+    start([])
+    expect send_every_verb() == usual
+  })
+}
+
+test "so it does if the disk fails at any call, or the request is stopped" {
+  with_filed_rows(_ => {
+    usual = send_every_verb()
+    restart_with(example.file)
+    _ = verbs_put_off(simulate(only: [:error, :task_panic], send_every_verb), usual)
+    expect send_every_verb() == usual
   })
 }
