@@ -23,6 +23,7 @@ None.
 17. A notice changes no lot, no totals and no other supplier.
 18. After a new notice, its supplier gets no new reduced plan until ten lots planned since then have been accepted in a row.
 19. A notice doesn't end tightened inspection, whose five lots begin again, and it doesn't wipe out a recent rejection.
+20. A request whose saved lot or notice can't be read gets `try_again` and changes nothing. It's never treated as new.
 
 ## Other rules
 - A lot is known by the dock's receiving code, which has to be unique across all suppliers and items. The server can't tell if the same goods are scanned under a new code.
@@ -40,4 +41,5 @@ None.
 - A mistyped notice stands, and a notice can't be withdrawn.
 - Suppliers aren't listed anywhere, so a misspelled name is a new supplier on normal inspection.
 - A plan never expires, and a lot is never removed. New tables apply only to lots that have no plan yet.
+- A request that's stopped partway for any other reason, such as a panic, gets `try_again` too.
 - On SIGTERM, a request that's under way may get no reply. The scanner sends it again.

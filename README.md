@@ -34,6 +34,9 @@ Picks are random, so yours will differ. **Keep the port on a trusted network.** 
 
 An earlier version's data opens as it is. If that version didn't grade defects, its counts are read as major defects, and each lot's `accept_total` is its `accept`. **Its waiting lots count as they did before, until their supplier's next notice, spell or loss of reduced inspection** (see Switching). So a lot that had already waited through one of those may still ease inspection. **Take a backup before you upgrade,** since a version that didn't take notices refuses the data once this one has saved a notice, and one that didn't grade defects does once this one has saved a plan or a result.
 
+## If something goes wrong with the data
+**A request whose saved lot or notice can't be read gets `try_again`, and changes nothing.** Other requests are still served. The log has the code `damaged_row`, which the store also reports as a panic, and it names the file and says whether that's damaged or the disk failed. For damage, stop the server and copy that file from a backup. Don't leave it, since the store warns that it will in time stop saving lots and notices. The server doesn't start if it meets the damage as it opens the data, and a disk that hangs without failing can hold up every reply.
+
 ## The protocol
 A request is one datagram of words, at most 1,200 bytes, and so is its reply. **Any request is safe to repeat,** so a scanner that hears nothing just sends it again. A reply repeats its request's first two words, so that a late one can be recognized.
 
@@ -63,7 +66,7 @@ Names are 1 to 40 ASCII letters, digits or `-_./`, and case is ignored. A lot ha
 | `unknown_item`, `lot_too_large` | The tables have no plan for this lot. |
 | `unknown_lot`, `no_such_page` | The lot hasn't been given a plan, or hasn't that page. |
 | `different_delivery`, `different_result` | The lot was first sent with other details, or other counts, and those stand. The same three counts in either form are a repeat. |
-| `try_again` | The disk or the store failed. This is the only error after which the request may have been saved. |
+| `try_again` | The disk or the store failed, or a saved lot or notice can't be read, and the log says why. This is the only error after which the request may have been saved. |
 
 ## The tables
 [tables.json](tables.json) is an example, for the department to replace with its own. It gives each item a table and its usual cartons per pallet. A lot uses the first row whose `up_to` is at least its size, and the row has a `sample` (at most 10,000) and an `accept` for each level. A plan may also list an `accept_total`, which otherwise equals its `accept`. A lot that's smaller than its sample is inspected in full, with the same `accept` and `accept_total`.
@@ -142,4 +145,5 @@ The proofs cover a request from when its words have been read to the text of its
 - The rest of a reply's wording. That includes printing the right stacking, notice number and supplier's record, giving the right reason for a refusal, and fitting in a datagram.
 - That every carton is equally likely to be picked, that no pattern of bad cartons is missed more often than by chance, and that each lot gets a fresh draw.
 - Scanners that act at once, that nothing is told before it's saved, and that it then outlasts a crash, a power cut or a full disk.
-- That no request makes the server panic, and that it copes with the largest lots.
+- That a request whose saved lot or notice can't be read gets `try_again`, and isn't treated as new.
+- That no request makes the server panic while its data can be read, and that it copes with the largest lots.

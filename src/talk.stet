@@ -43,8 +43,15 @@ fn handle_datagram(socket: net.Socket, datagram: Datagram, tables: Tables) {
   // Anything but a request is ignored, or a forged sender could set two servers arguing forever.
   request = protocol.parse(datagram.bytes) else return
 
+  // A change that can't read a saved row doesn't fail, but stops its caller's task.
+  reply = tasks.isolated(() => reply_to(request, tables)) catch stop {
+    code = stop.code else "none"
+    Log.line("a request about {request.heading.subject} was stopped: {stop}, with code {code}")
+    request.heading.error("try_again")
+  }
+
   // If the reply is lost, the scanner asks again.
-  _ = Udp.reply(socket, datagram.sender, reply_to(request, tables))
+  _ = Udp.reply(socket, datagram.sender, reply)
 }
 
 fn reply_to(request: Request, tables: Tables) -> Text {
