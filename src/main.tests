@@ -1033,6 +1033,14 @@ test "a notice doesn't end tightened inspection, or let lots from before the spe
   })
 }
 
+test "a lot's code is still new as a notice's number" {
+  with_server(() => {
+    pass_new("ACME", ["1001"] + numbered("A", 9))
+    expect ask("NOTICE ACME 1001")
+      == "OK NOTICE ACME notice=1001 inspection=normal run=0 accepted=10 rejected=0"
+  })
+}
+
 test "a malformed notice is refused, and changes nothing" {
   with_server(() => {
     pass_new("ACME", numbered("A", 10))
