@@ -24,6 +24,7 @@ None.
 18. After a new notice, its supplier gets no new reduced plan until ten lots planned since then have been accepted in a row.
 19. A notice doesn't end tightened inspection, whose five lots begin again, and it doesn't wipe out a recent rejection.
 20. A request whose saved lot or notice can't be read gets `try_again` and changes nothing. It's never treated as new.
+21. Only `NOTICE` enters a notice.
 
 ## Other rules
 - A lot is known by the dock's receiving code, which has to be unique across all suppliers and items. The server can't tell if the same goods are scanned under a new code.

@@ -121,7 +121,7 @@ The proofs cover a request from when its words have been read to the text of its
 - A new notice is saved, and leaves its supplier with a run of 0, on normal inspection unless it was tightened. It never eases inspection, and changes no lot, no totals and no other supplier.
 - A notice that its supplier already has changes nothing.
 - After a new notice, its supplier only reaches reduced inspection once ten more of its lots have been accepted in a row.
-- `NOTICE` enters only the notice that it names, for the supplier that it names. No other request enters one, but that isn't proved of `PLAN` and `RESULT`.
+- `NOTICE` enters only the notice that it names, for the supplier that it names. No other request enters one.
 
 **Replies**
 - Every well-formed request is run as it was sent. It only gets an error if a rule above refuses it, its lot is unknown, or the data can't be read or saved.

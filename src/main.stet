@@ -15,13 +15,14 @@ import ./tables { Tables }
 import ./tables_file
 import ./talk
 
-// There's no way to plan or judge a lot, or enter a notice, that goes round the claims of these
-// functions.
+// There's no way to plan or judge a lot, enter a notice or save anything that goes round the claims
+// of these functions.
 claim never uses Lot.new except [State.plan_lot]
 claim never uses Lot.with_result except [State.report]
 claim never uses State.plan_lot except [talk.run]
 claim never uses State.report except [talk.run]
 claim never uses State.enter_notice except [talk.run]
+claim never uses saved_state.Database.change except [talk.run]
 
 data Options is cli.Cli {
   listen: net.Address,  // where scanners send their requests

@@ -207,6 +207,12 @@ spec fn State.keeps_other_lots(self, before: State, code: Code) -> Bool {
   }
 }
 
+pub spec fn State.keeps_notices(self, before: State) -> Bool { identical(@notices, before.notices) }
+
+pub spec fn State.keeps_other_notices(self, before: State, supplier: Code, notice: Code) -> Bool {
+  @notices.differs_only_at(before.notices, (supplier, notice))
+}
+
 // Gives a new lot its plan and picks, or returns the ones that it already has.
 pub fn State.plan_lot(edit self, code: Code, delivery: Delivery, tables: Tables, seed: u64) -> Lot
     fails Refusal {

@@ -222,6 +222,7 @@ test "however long lots wait, only those planned since the latest setback count 
       record = dock.state.record("ACME")
       expect (record.standing.level, record.standing.run) == (dock.model.level, dock.model.run())
       expect record.accepted + record.rejected == dock.lots_planned - dock.waiting.size
+      expect dock.state.notices.size() == dock.notices.size
     }
   }
 }

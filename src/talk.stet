@@ -125,6 +125,9 @@ fn run(subject: Code, command: Command, tables: Tables) -> Text {
   // Looking something up changes nothing.
   claim if command is :picks(_) | :lot | :supplier { saved_state.Database.change never called }
 
+  // No other request makes a second change, which could go round the claims about its first.
+  claim saved_state.Database.change.calls.size <= 1
+
   // A request only fails in its call to the store, or for a page that the lot doesn't have.
   claim if fails {
     saved_state.Database.change failed _
@@ -135,10 +138,12 @@ fn run(subject: Code, command: Command, tables: Tables) -> Text {
   match command {
     :plan(delivery) => {
       seed = Random.bytes(8).load_le64(0)
-      lot = database.change(
-        rules.no_caller(),
-        (state, _) => state.plan_lot(subject, delivery, tables, seed),
-      )
+      lot = database.change(rules.no_caller(), (state, _) => {
+        claim state.keeps_notices(old state)
+
+        state.plan_lot(subject, delivery, tables, seed)
+      })
+
       protocol.plan_text(lot)
     }
     :picks(page) => {
@@ -146,14 +151,23 @@ fn run(subject: Code, command: Command, tables: Tables) -> Text {
       protocol.picks_text(lot.picks, page)
     }
     :result(report) => {
-      verdict =
-        database.change(rules.no_caller(), (state, _) => state.report(subject, report.counts()))
+      verdict = database.change(rules.no_caller(), (state, _) => {
+        claim state.keeps_notices(old state)
+
+        state.report(subject, report.counts())
+      })
+
       protocol.verdict_text(report, verdict)
     }
     :lot => protocol.lot_text(store.read_state(database.state(), state => state.lot(subject)))
     :supplier => protocol.record_text(database.state().record(subject))
     :notice(notice) => {
-      record = database.change(rules.no_caller(), (state, _) => state.enter_notice(subject, notice))
+      record = database.change(rules.no_caller(), (state, _) => {
+        claim state.keeps_other_notices(old state, subject, notice)
+
+        state.enter_notice(subject, notice)
+      })
+
       protocol.notice_text(notice, record)
     }
   }
