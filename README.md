@@ -37,6 +37,14 @@ An earlier version's data opens as it is. If that version didn't grade defects, 
 ## If something goes wrong with the data
 **A request whose saved lot or notice can't be read gets `try_again`, and changes nothing.** Other requests are still served. The log has the code `damaged_row`, which the store also reports as a panic, and it names the file and says whether that's damaged or the disk failed. For damage, stop the server and copy that file from a backup. Don't leave it, since the store warns that it will in time stop saving lots and notices. The server doesn't start if it meets the damage as it opens the data, and a disk that hangs without failing can hold up every reply.
 
+**After a crash, the server can't tell records that were cut short from an interrupted save.** A crash or a power cut alone loses nothing that a scanner was told. But if the journal (`state.1` or the like, in the data's folder) then loses its end, as through a failing disk or an incomplete copy, the server starts with what's left, even with `DATA_THERE=1`. The latest plans, results and notices are then gone. After a clean stop, it refuses the same damage.
+
+So after a crash, before the dock goes on:
+1. Ask `LOT` for the last lots that were planned and the last that were judged, and compare the replies with the dock's own records. A lost plan gives `unknown_lot`, and a lost result gives `verdict=open`.
+2. Ask `SUPPLIER` for each supplier with a recent lot or notice, and check its level, run and totals. Don't go by the log, which at most speaks of removing incomplete lines, as it may after any crash.
+3. If anything is missing, stop the server and restore a whole copy of the folder, if there's a newer one. Then send what's still missing again, in its first order. A lost lot gets new picks, so keep the dock's record of the cartons that were opened.
+4. Send any recent notices again even if nothing seems to be missing, since they can't be looked up. One that was kept changes nothing.
+
 ## The protocol
 A request is one datagram of words, at most 1,200 bytes, and so is its reply. **Any request is safe to repeat,** so a scanner that hears nothing just sends it again. A reply repeats its request's first two words, so that a late one can be recognized.
 
