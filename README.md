@@ -42,7 +42,7 @@ An earlier version's data opens as it is. If that version didn't grade defects, 
 So after a crash, before the dock goes on:
 1. Ask `LOT` for the last lots that were planned and the last that were judged, and compare the replies with the dock's own records. A lost plan gives `unknown_lot`, and a lost result gives `verdict=open`.
 2. Ask `SUPPLIER` for each supplier with a recent lot or notice, and check its level, run and totals. Don't go by the log, which at most speaks of removing incomplete lines, as it may after any crash.
-3. If anything is missing, stop the server and restore a whole copy of the folder, if there's a newer one. Then send what's still missing again, in its first order. A lost lot gets new picks, so keep the dock's record of the cartons that were opened.
+3. If anything is missing, stop the server and restore a whole copy of the folder, if there's a newer one. Then send the missing plans and results again, with the notices that came among them, all in their first order. A lost lot gets new picks, so keep the dock's record of the cartons that were opened.
 4. Send any recent notices again even if nothing seems to be missing, since they can't be looked up. One that was kept changes nothing.
 
 ## The protocol
