@@ -10,15 +10,41 @@ import ./protocol
 
 with scenarios
 
+const command_line: List<Text> = ["--listen", "127.0.0.1:8090", "--tables", "tables.json"]
+
+// Runs the scenario on a machine that has these tables, and where the server hasn't been started.
+fn with_machine(tables: Str, scenario: fn()) {
+  scenarios.run(main, autostart: false, files: [("tables.json", tables)], scenario)
+}
+
 fn with_server(scenario: fn()) { with_tables(example.file, scenario) }
 
-fn with_tables(file: Str, scenario: fn()) {
-  scenarios.run(
-    main,
-    settings: ["--listen", "127.0.0.1:8090", "--tables", "tables.json"],
-    files: [("tables.json", file)],
-    scenario,
-  )
+fn with_tables(tables: Str, scenario: fn()) {
+  with_machine(tables, () => {
+    start(command_line)
+    scenario()
+  })
+}
+
+// Starts the server on a data folder that holds these files.
+fn with_data(files: [(Str, [u8])], scenario: fn()) {
+  with_machine(example.file, () => {
+    for (name, bytes) in files { write_file("data/{name}", bytes) }
+    start(["DATA_THERE=1"] + command_line)
+    scenario()
+  })
+}
+
+// Expects the server to exit with 2 on these tables, and returns its message.
+fn refusal_of(tables: Str) -> Text {
+  var message = ""
+  with_machine(tables, () => {
+    outcome = run_command(command_line.join(" "))
+    expect outcome.exit_code == 2
+    message = outcome.stderr
+  })
+
+  message
 }
 
 // Returns the reply without its newline, or an empty text if there's none.
@@ -260,6 +286,20 @@ test "lots that wait through a single rejection still count" {
   })
 }
 
+// Each list holds one scanner's requests, which it sends in order. The scanners act at once, and
+// either of the first two may set off first. Returns all the replies, which are expected to be OK.
+fn race(scanners: [List<Text>]) -> List<Text> {
+  var order = List.filled_by(scanners.size, i => i)
+  if each(false, true) { order.swap(0, 1) }
+  heard = simulate(only: [], () => {
+    tasks.map(order, i => scanners[i].map(request => ask(request, "scanner-{i}")))
+  })
+
+  replies = heard.flat_map(by_one => by_one)
+  expect replies.all(reply => reply.starts_with("OK"))
+  replies
+}
+
 test "a result that several scanners send at once counts once" {
   with_server(() => {
     _ = ask("PLAN R1 ACME BOTTLE 200")
@@ -284,13 +324,7 @@ test "a lot that's planned just as a spell begins counts exactly if its plan is 
   with_server(() => {
     plan_small(["BAD1", "BAD2"])
     report(["BAD1"], defects: 1)
-    requests = ["RESULT BAD2 1", "PLAN R1 ACME BOTTLE 100"]
-    first = each(0, 1)
-    replies = simulate(only: [], () => {
-      tasks.map([first, 1 - first], i => ask(requests[i], "scanner-{i}"))
-    })
-
-    expect replies.all(reply => reply.starts_with("OK"))
+    replies = race([["RESULT BAD2 1"], ["PLAN R1 ACME BOTTLE 100"]])
 
     inspect_small(numbered("BETTER", 5), defects: 0)
     report(["R1"], defects: 0)
@@ -349,10 +383,7 @@ test "SIGTERM stops the server promptly" {
 
 test "the server doesn't start on tables with a mistake" {
   broken = example.file.replace(`"up_to": 500`, `"up_to": 50`)
-  scenarios.run(main, autostart: false, files: [("tables.json", broken)], () => {
-    outcome = run_command("--listen 127.0.0.1:8090 --tables tables.json")
-    expect outcome.exit_code == 2 and outcome.stderr.contains("rising order")
-  })
+  expect refusal_of(broken).contains("rising order")
 }
 
 // The example's tables, with other plans in the row on that line. They're given as sample/accept,
@@ -376,22 +407,13 @@ fn tables_with(line: Int, plans: Str) -> Text {
   lines.join("\n")
 }
 
-fn check_refusal(file: Str, check_message: fn(Str)) {
-  scenarios.run(main, autostart: false, files: [("tables.json", file)], () => {
-    outcome = run_command("--listen 127.0.0.1:8090 --tables tables.json")
-    expect outcome.exit_code == 2
-    check_message(outcome.stderr)
-  })
-}
-
 // Expects a message that gives the reason, and the row's line or else its table and `up_to`.
 fn check_row_is_refused(line: Int, plans: Str, reason: Str) {
   name = if line < 16 { "containers" } else if line < 20 { "printed" } else { "vials" }
   up_to = example.file.lines()[line - 1].words().list()[1].trim_suffix(",")
-  check_refusal(tables_with(line, plans), message => {
-    expect message.contains(reason)
-    expect message.contains(":{line}: ") or message.contains("table {name}, up_to {up_to}: ")
-  })
+  message = refusal_of(tables_with(line, plans))
+  expect message.contains(reason)
+  expect message.contains(":{line}: ") or message.contains("table {name}, up_to {up_to}: ")
 }
 
 test "a row that's refused for its smallest lot is the one that the message leads to" {
@@ -558,20 +580,6 @@ test "a request isn't refused for differing from one that's still being saved" {
 const old_data = embed "../test/old-data/"
 
 fn with_old_data(scenario: fn()) { with_data(old_data, scenario) }
-
-fn with_data(folder: [(Str, [u8])], scenario: fn()) {
-  scenarios.run(
-    main,
-    autostart: false,
-    settings: ["DATA_THERE=1", "--listen", "127.0.0.1:8090", "--tables", "tables.json"],
-    files: [("tables.json", example.file)],
-    () => {
-      for (name, bytes) in folder { write_file("data/{name}", bytes) }
-      start([])
-      scenario()
-    },
-  )
-}
 
 test "old data opens, and each lot in it is judged by its first plan" {
   with_old_data(() => {
@@ -819,15 +827,7 @@ test "a lot that passes just as a critical defect is reported can't end tightene
     inspect_small(numbered("BAD", 2), defects: 1)
     pass_vials(numbered("GOOD", 4))
     plan_vials(["V0", "V1"])
-    first = each(0, 1)
-    replies = simulate(only: [], () => {
-      tasks.map(
-        [first, 1 - first],
-        i => ask("RESULT V{i} critical={i} major=0 minor=0", "scanner-{i}"),
-      )
-    })
-
-    expect replies.all(reply => reply.starts_with("OK"))
+    _ = race([["RESULT V0 critical=0 major=0 minor=0"], ["RESULT V1 critical=1 major=0 minor=0"]])
     expect ask("SUPPLIER ACME").ends_with("tightened run=0 accepted=5 rejected=3")
   })
 }
@@ -1087,19 +1087,14 @@ test "whatever fails, a notice and its supplier's fresh start are saved together
 }
 
 test "a notice that two scanners send as a lot passes counts once, and loses no result" {
-  requests = ["NOTICE ACME CN-17", "RESULT R1 0", "NOTICE ACME CN-17"]
-  first = each(0, 1)
   with_server(() => {
     pass_new("ACME", ["A1"])
     plan_small(["R1"])
-    simulate(only: [], () => {
-      _ = tasks.map([first, 1 - first, 2], i => {
-        expect ask(requests[i], "scanner-{i}").starts_with("OK")
-        if i != 1 {
-          expect ask("PLAN N{i} ACME BOTTLE 400", "scanner-{i}").starts_with("OK")
-        }
-      })
-    })
+    _ = race([
+      ["NOTICE ACME CN-17", "PLAN N0 ACME BOTTLE 400"],
+      ["RESULT R1 0"],
+      ["NOTICE ACME CN-17", "PLAN N2 ACME BOTTLE 400"],
+    ])
 
     // R1 is in no run, whenever it passed. Each of these was planned after the notice's first
     // entry.
@@ -1224,16 +1219,11 @@ test "old lots don't win back reduced inspection, but do count after a rejection
 }
 
 test "a lot that's planned just as reduced inspection is lost counts exactly if its plan is normal" {
-  requests = [each("RESULT BAD 2", "NOTICE ACME CN-17"), "PLAN R1 ACME BOTTLE 400"]
-  first = each(0, 1)
+  setback = each("RESULT BAD 2", "NOTICE ACME CN-17")
   with_server(() => {
     pass_new("ACME", numbered("A", 10))
     plan_bottles(["BAD"])
-    replies = simulate(only: [], () => {
-      tasks.map([first, 1 - first], i => ask(requests[i], "scanner-{i}"))
-    })
-
-    expect replies.all(reply => reply.starts_with("OK"))
+    replies = race([[setback], ["PLAN R1 ACME BOTTLE 400"]])
 
     // Back on reduced, R1's own level no longer keeps it out of the run.
     pass_new("ACME", numbered("B", 10))
