@@ -105,7 +105,7 @@ test "the pages hold the whole sample, spread over the pallets as they're stacke
 
 test "two lots of the same size get different picks" {
   with_server(() => {
-    for lot in ["R1", "R2"] { expect ask("PLAN {lot} ACME CAP 200").starts_with("OK") }
+    plan(["R1", "R2"], "ACME CAP 200")
     expect picks_on_page("R1", 1) != picks_on_page("R2", 1)
   })
 }
@@ -136,36 +136,87 @@ test "a result gets a verdict, which a recount can't change" {
   (defects, verdict) = each((1, "accepted"), (2, "rejected"), (Int.max_value(), "rejected"))
   with_server(() => {
     expect ask("RESULT R1 0") == "ERR RESULT R1 unknown_lot"
-    plan = ask("PLAN R1 ACME BOTTLE 200")
+    first = ask("PLAN R1 ACME BOTTLE 200")
     expect ask("RESULT R1 -1") == "ERR RESULT R1 bad_request"
 
     for _ in 0..2 {
       expect ask("RESULT R1 {defects}") == "OK RESULT R1 defects={defects} verdict={verdict}"
       expect ask("RESULT R1 0") == "ERR RESULT R1 different_result"
-      expect ask("PLAN R1 ACME BOTTLE 200") == plan
+      expect ask("PLAN R1 ACME BOTTLE 200") == first
     }
   })
 }
 
-// Takes a lot of 200 bottles from ACME through inspection, and returns the reply to its PLAN.
-fn inspect(lot: Str, defects: Int) -> Text {
-  plan = ask("PLAN {lot} ACME BOTTLE 200")
-  expect ask("RESULT {lot} {defects}").starts_with("OK")
-  plan
+// `delivery` is the rest of each lot's PLAN, as in "ACME BOTTLE 400".
+fn plan(lots: [Text], delivery: Str) {
+  for lot in lots {
+    expect ask("PLAN {lot} {delivery}").starts_with("OK PLAN {lot} ")
+  }
+}
+
+fn pass(lots: [Text]) {
+  for lot in lots {
+    expect ask("RESULT {lot} 0") == "OK RESULT {lot} defects=0 verdict=accepted"
+  }
+}
+
+// Two defects are one more than a lot of 400 bottles may have, at every level.
+fn reject(lots: [Text]) {
+  for lot in lots {
+    expect ask("RESULT {lot} 2") == "OK RESULT {lot} defects=2 verdict=rejected"
+  }
+}
+
+// A new lot is planned just before its result.
+fn pass_new(lots: [Text], delivery: Str) {
+  for lot in lots {
+    plan([lot], delivery)
+    pass([lot])
+  }
+}
+
+fn reject_new(lots: [Text], delivery: Str) {
+  for lot in lots {
+    plan([lot], delivery)
+    reject([lot])
+  }
+}
+
+test "a plan whose accept is 0 passes a lot with no defects and rejects it for one, at every level" {
+  (defects, verdict) = each((0, "accepted"), (1, "rejected"))
+  with_server(() => {
+    pass_new(numbered("GOOD", 10), "BEST BOTTLE 400")
+    reject_new(numbered("BAD", 2), "CORE BOTTLE 400")
+    for i, (supplier, level) in [("ACME", "normal"), ("BEST", "reduced"), ("CORE", "tightened")] {
+      reply = ask("PLAN R{i} {supplier} BOTTLE 100")
+      expect reply.contains(" inspection={level} ") and reply.contains(" accept=0 ")
+      expect ask("RESULT R{i} {defects}").ends_with("verdict={verdict}")
+    }
+  })
 }
 
 test "runs of bad and good lots move a supplier, and no other, through the levels" {
   with_server(() => {
-    for i in 0..2 { expect inspect("BAD{i}", 2).contains("normal sample=50") }
+    for lot in numbered("BAD", 2) {
+      expect ask("PLAN {lot} ACME BOTTLE 200").contains("normal sample=50")
+      reject([lot])
+    }
+
     expect ask("PLAN CAPS ACME CAP 200").contains("tightened")
     expect ask("PLAN OTHER BEST BOTTLE 200").contains("normal")
 
-    for i in 0..5 {
-      expect inspect("BETTER{i}", 1).contains("tightened sample=80")
+    for lot in numbered("BETTER", 5) {
+      expect ask("PLAN {lot} ACME BOTTLE 200").contains("tightened sample=80")
+      expect ask("RESULT {lot} 1").ends_with("verdict=accepted")
     }
 
-    for i in 0..10 { expect inspect("GOOD{i}", 0).contains("normal sample=50") }
-    expect inspect("SLIP", 2).contains("reduced sample=20")
+    for lot in numbered("GOOD", 10) {
+      expect ask("PLAN {lot} ACME BOTTLE 200").contains("normal sample=50")
+      pass([lot])
+    }
+
+    expect ask("PLAN SLIP ACME BOTTLE 200").contains("reduced sample=20")
+    reject(["SLIP"])
     expect ask("SUPPLIER ACME") == "OK SUPPLIER ACME inspection=normal run=0 accepted=15 rejected=3"
     expect ask("SUPPLIER BEST") == "OK SUPPLIER BEST inspection=normal run=0 accepted=0 rejected=0"
   })
@@ -180,7 +231,8 @@ test "a power failure after each lot doesn't interrupt a run, or hide an earlier
       (0, "tightened run=1"),
       (0, "tightened run=2"),
     ] {
-      _ = inspect("R{i}", defects)
+      plan(["R{i}"], "ACME BOTTLE 200")
+      expect ask("RESULT R{i} {defects}").starts_with("OK")
       power_loss()
       start([])
       expect ask("SUPPLIER ACME").contains("inspection={standing} ")
@@ -190,11 +242,11 @@ test "a power failure after each lot doesn't interrupt a run, or hide an earlier
 
 test "holding a lot back until inspection eases gains nothing" {
   with_server(() => {
-    for i in 0..2 { _ = inspect("BAD{i}", 9) }
+    reject_new(numbered("BAD", 2), "ACME BOTTLE 400")
     held = ask("PLAN HELD ACME BOTTLE 1000")
     expect held.contains("tightened sample=80 accept=1")
 
-    for i in 0..5 { _ = inspect("GOOD{i}", 0) }
+    pass_new(numbered("GOOD", 5), "ACME BOTTLE 400")
     expect ask("PLAN NEW ACME BOTTLE 1000").contains("normal sample=80 accept=2")
     expect ask("PLAN HELD ACME BOTTLE 1000") == held
     expect ask("RESULT HELD 2").ends_with("rejected")
@@ -203,9 +255,9 @@ test "holding a lot back until inspection eases gains nothing" {
 
 test "lots that were planned before inspection tightened don't end it" {
   with_server(() => {
-    for i in 0..5 { _ = ask("PLAN EARLY{i} ACME BOTTLE 200") }
-    for i in 0..2 { _ = inspect("BAD{i}", 9) }
-    for i in 0..5 { _ = ask("RESULT EARLY{i} 0") }
+    plan(numbered("EARLY", 5), "ACME BOTTLE 400")
+    reject_new(numbered("BAD", 2), "ACME BOTTLE 400")
+    pass(numbered("EARLY", 5))
     expect ask("SUPPLIER ACME").ends_with("tightened run=0 accepted=5 rejected=2")
   })
 }
@@ -215,73 +267,58 @@ fn numbered(prefix: Str, count: Size) -> List<Text> {
   List.filled_by(count, i => "{prefix}{i + 1}")
 }
 
-// At every level, such a lot passes with no defects, and fails with one.
-fn plan_small(lots: [Text]) {
-  for lot in lots { expect ask("PLAN {lot} ACME BOTTLE 100").starts_with("OK") }
-}
-
-fn report(lots: [Text], defects: Int) {
-  for lot in lots { expect ask("RESULT {lot} {defects}").starts_with("OK") }
-}
-
-fn inspect_small(lots: [Text], defects: Int) {
-  for lot in lots {
-    plan_small([lot])
-    report([lot], defects)
-  }
-}
-
-fn tighten_and_recover() {
-  inspect_small(numbered("BAD", 2), defects: 1)
-  inspect_small(numbered("BETTER", 5), defects: 0)
+// Takes the supplier onto tightened inspection with two new lots, and back to normal with five.
+fn tighten_and_recover(delivery: Str) {
+  reject_new(numbered("BAD", 2), delivery)
+  pass_new(numbered("BETTER", 5), delivery)
 }
 
 test "lots from before a spell don't earn reduced inspection, even if they're asked for again" {
   with_server(() => {
-    plan_small(numbered("O", 10))
-    tighten_and_recover()
+    plan(numbered("O", 10), "ACME BOTTLE 400")
+    tighten_and_recover("ACME BOTTLE 400")
     power_loss()
     start([])
-    plan_small(["O1"])
-    report(numbered("O", 10), defects: 0)
+    plan(["O1"], "ACME BOTTLE 400")
+    pass(numbered("O", 10))
     expect ask("SUPPLIER ACME").ends_with("normal run=0 accepted=15 rejected=2")
 
-    inspect_small(numbered("GOOD", 10), defects: 0)
+    pass_new(numbered("GOOD", 10), "ACME BOTTLE 400")
     expect ask("SUPPLIER ACME").ends_with("reduced run=0 accepted=25 rejected=2")
   })
 }
 
 test "lots from before a spell count if they're rejected, but don't keep two rejections apart" {
   with_server(() => {
-    plan_small(numbered("O", 10))
-    tighten_and_recover()
-    report(["O1"], defects: 1)
-    report(numbered("O", 9)[1..], defects: 0)
-    report(["O10"], defects: 1)
+    plan(numbered("O", 10), "ACME BOTTLE 400")
+    tighten_and_recover("ACME BOTTLE 400")
+    reject(["O1"])
+    pass(numbered("O", 9)[1..])
+    reject(["O10"])
     expect ask("SUPPLIER ACME").ends_with("tightened run=0 accepted=13 rejected=4")
   })
 }
 
 test "each move onto tightened inspection begins a spell, and a rejection during one doesn't" {
   with_server(() => {
-    inspect_small(numbered("BAD", 2), defects: 1)
-    plan_small(["W1", "W2"])
-    inspect_small(["WORSE"], defects: 1)
-    inspect_small(numbered("BETTER", 5), defects: 0)
-    report(["W1"], defects: 0)
+    reject_new(numbered("BAD", 2), "ACME BOTTLE 400")
+    plan(["W1", "W2"], "ACME BOTTLE 400")
+    reject_new(["WORSE"], "ACME BOTTLE 400")
+    pass_new(numbered("BETTER", 5), "ACME BOTTLE 400")
+    pass(["W1"])
     expect ask("SUPPLIER ACME").ends_with("normal run=1 accepted=6 rejected=3")
 
-    inspect_small(numbered("AGAIN", 2), defects: 1)
-    report(["W2"], defects: 0)
+    reject_new(numbered("AGAIN", 2), "ACME BOTTLE 400")
+    pass(["W2"])
     expect ask("SUPPLIER ACME").ends_with("tightened run=0 accepted=7 rejected=5")
   })
 }
 
 test "lots that wait through a single rejection still count" {
   with_server(() => {
-    plan_small(numbered("O", 10))
-    inspect_small(["BAD"], defects: 1)
-    report(numbered("O", 10), defects: 0)
+    plan(numbered("O", 10), "ACME BOTTLE 400")
+    reject_new(["BAD"], "ACME BOTTLE 400")
+    pass(numbered("O", 10))
     expect ask("SUPPLIER ACME").ends_with("reduced run=0 accepted=10 rejected=1")
   })
 }
@@ -302,7 +339,7 @@ fn race(scanners: [List<Text>]) -> List<Text> {
 
 test "a result that several scanners send at once counts once" {
   with_server(() => {
-    _ = ask("PLAN R1 ACME BOTTLE 200")
+    plan(["R1"], "ACME BOTTLE 200")
     replies = simulate(only: [], () => tasks.map_index(3, i => ask("RESULT R1 2", "scanner-{i}")))
     expect replies.all(reply => reply == "OK RESULT R1 defects=2 verdict=rejected")
     expect ask("SUPPLIER ACME").ends_with("normal run=0 accepted=0 rejected=1")
@@ -311,8 +348,8 @@ test "a result that several scanners send at once counts once" {
 
 test "two of a supplier's lots that are rejected at the same moment both count" {
   with_server(() => {
-    lots = ["R1", "R2"]
-    for lot in lots { _ = ask("PLAN {lot} ACME BOTTLE 200") }
+    lots = numbered("R", 2)
+    plan(lots, "ACME BOTTLE 200")
     replies =
       simulate(only: [], () => tasks.map(lots, lot => ask("RESULT {lot} 2", "scanner-{lot}")))
     expect replies == lots.map(lot => "OK RESULT {lot} defects=2 verdict=rejected")
@@ -322,12 +359,12 @@ test "two of a supplier's lots that are rejected at the same moment both count" 
 
 test "a lot that's planned just as a spell begins counts exactly if its plan is tightened" {
   with_server(() => {
-    plan_small(["BAD1", "BAD2"])
-    report(["BAD1"], defects: 1)
-    replies = race([["RESULT BAD2 1"], ["PLAN R1 ACME BOTTLE 100"]])
+    plan(["BAD1", "BAD2"], "ACME BOTTLE 400")
+    reject(["BAD1"])
+    replies = race([["RESULT BAD2 2"], ["PLAN R1 ACME BOTTLE 400"]])
 
-    inspect_small(numbered("BETTER", 5), defects: 0)
-    report(["R1"], defects: 0)
+    pass_new(numbered("BETTER", 5), "ACME BOTTLE 400")
+    pass(["R1"])
     run = replies.count(reply => reply.contains("inspection=tightened"))
     expect ask("SUPPLIER ACME").ends_with("normal run={run} accepted=6 rejected=2")
   })
@@ -374,7 +411,7 @@ test "a datagram that isn't a request gets no reply" {
 
 test "SIGTERM stops the server promptly" {
   with_server(() => {
-    _ = ask("PLAN R1 ACME BOTTLE 200")
+    plan(["R1"], "ACME BOTTLE 200")
     since = checkpoint()
     send_sigterm()
     expect since.exit_codes() == [0] and checkpoint().at - since.at < 1000
@@ -519,11 +556,11 @@ test "so it does when the network repeats a request, and the second reply comes 
 
 test "no verdict is given until it can be saved" {
   with_server(() => {
-    plan = ask("PLAN R1 ACME BOTTLE 200")
+    first = ask("PLAN R1 ACME BOTTLE 200")
     set_disk_fault(:full)
     expect ask("RESULT R1 0") == "ERR RESULT R1 try_again"
     expect ask("SUPPLIER ACME").ends_with("accepted=0 rejected=0")
-    expect ask("PLAN R1 ACME BOTTLE 200") == plan
+    expect ask("PLAN R1 ACME BOTTLE 200") == first
 
     set_disk_fault(:ok)
     expect ask("RESULT R1 0").ends_with("accepted")
@@ -533,7 +570,7 @@ test "no verdict is given until it can be saved" {
 
 test "a repeat isn't answered while the first request is still being saved" {
   with_server(() => {
-    _ = ask("PLAN R1 ACME BOTTLE 200")
+    plan(["R1"], "ACME BOTTLE 200")
     set_disk_fault(:slow(2s))
     for _ in 0..2 {
       expect write_bytes("scanner", "RESULT R1 0", 500ms).bytes().is_empty()
@@ -563,7 +600,7 @@ test "a request isn't refused for differing from one that's still being saved" {
     ("RESULT R1 0", "RESULT R1 5", "ERR RESULT R1 different_result"),
   )
   with_server(() => {
-    _ = ask("PLAN R1 ACME BOTTLE 200")
+    plan(["R1"], "ACME BOTTLE 200")
     udp_connect_to("other", scenarios.port)
     set_disk_fault(:slow(2s))
     expect write_bytes("scanner", first, 500ms).bytes().is_empty()
@@ -600,13 +637,13 @@ test "lots that are waiting in old data count, unless they were planned at an ea
 
 test "they stop counting when their supplier's next spell begins" {
   with_old_data(() => {
-    tighten_and_recover()
-    report(["A1", "A2"], defects: 0)
+    tighten_and_recover("ACME BOTTLE 400")
+    pass(["A1", "A2"])
     expect ask("SUPPLIER ACME").ends_with("normal run=0 accepted=12 rejected=4")
 
     // BEST's spell began before the upgrade, so this rejection doesn't begin one.
-    report(["B1"], defects: 1)
-    report(["B3"], defects: 0)
+    expect ask("RESULT B1 1").ends_with("verdict=rejected")
+    pass(["B3"])
     expect ask("SUPPLIER BEST").ends_with("tightened run=1 accepted=1 rejected=3")
   })
 }
@@ -626,7 +663,7 @@ test "data from before defects were graded opens, and its results stand" {
     expect ask("RESULT O1 0") == "ERR RESULT O1 different_result"
     expect ask("RESULT B2 {Int.max_value()}").ends_with("verdict=rejected")
     expect ask("RESULT B3 1") == "ERR RESULT B3 different_result"
-    report(["B3", "B4"], defects: 0)
+    pass(["B3", "B4"])
     expect ask("SUPPLIER BEST").ends_with("tightened run=2 accepted=2 rejected=2")
   })
 }
@@ -655,10 +692,6 @@ test "an accept_total may be left out, equal its accept or normal's, or be one s
   with_tables(tables_with(22, plans), () => { expect ask("PLAN V1 ACME VIAL 400").contains(shown) })
 }
 
-fn plan_vials(lots: [Text]) {
-  for lot in lots { expect ask("PLAN {lot} ACME VIAL 400").starts_with("OK") }
-}
-
 fn grade(lot: Str, critical: Int, major: Int, minor: Int) -> Text {
   ask("RESULT {lot} critical={critical} major={major} minor={minor}")
 }
@@ -674,7 +707,7 @@ test "a graded result is judged by grade, and a rejection gives its first cause"
       (0, 2, 9, "rejected cause=major"),
       (1, 2, 9, "rejected cause=critical"),
     ] {
-      plan_vials(["V{i}"])
+      plan(["V{i}"], "ACME VIAL 400")
       expect grade("V{i}", critical, major, minor)
         == "OK RESULT V{i} critical={critical} major={major} minor={minor} verdict={verdict}"
     }
@@ -683,7 +716,7 @@ test "a graded result is judged by grade, and a rejection gives its first cause"
 
 test "a plan with no accept_total holds major and minor defects together to its accept" {
   with_server(() => {
-    for lot in numbered("L", 3) { _ = ask("PLAN {lot} ACME LABEL 5000") }
+    plan(numbered("L", 3), "ACME LABEL 5000")
     expect grade("L1", 0, 0, 1).ends_with("verdict=accepted")
     expect grade("L2", 0, 1, 1).ends_with("verdict=rejected cause=total")
     expect grade("L3", 1, 0, 0).ends_with("verdict=rejected cause=critical")
@@ -693,7 +726,7 @@ test "a plan with no accept_total holds major and minor defects together to its 
 test "the three grades are needed once each, in any order and any case" {
   words = ["MINOR=4", "critical=0", "Major=1"]
   with_server(() => {
-    plan_vials(["V1"])
+    plan(["V1"], "ACME VIAL 400")
     for i in 0..27 {
       sent = [words[i / 9], words[i / 3 % 3], words[i % 3]]
       expect ask("result v1 {sent.join(" ")}")
@@ -708,7 +741,7 @@ test "the three grades are needed once each, in any order and any case" {
 
 test "a malformed graded result is refused, and leaves the lot open" {
   with_server(() => {
-    plan_vials(["V1"])
+    plan(["V1"], "ACME VIAL 400")
     for words in [
       "major=1",
       "major=1 minor=0",
@@ -733,7 +766,7 @@ test "a malformed graded result is refused, and leaves the lot open" {
 
 test "the same three counts in either form are a repeat, and any others are refused" {
   with_server(() => {
-    plan_vials(["V1", "V2"])
+    plan(["V1", "V2"], "ACME VIAL 400")
     for _ in 0..2 {
       expect ask("RESULT V1 2") == "OK RESULT V1 defects=2 verdict=rejected"
       expect grade("V1", 0, 2, 0)
@@ -752,16 +785,10 @@ test "the same three counts in either form are a repeat, and any others are refu
   })
 }
 
-fn pass_vials(lots: [Text]) {
-  for lot in lots {
-    plan_vials([lot])
-    expect grade(lot, 0, 0, 0).ends_with("verdict=accepted")
-  }
-}
-
 test "a critical defect takes a supplier from reduced inspection straight to tightened" {
   with_server(() => {
-    pass_vials(numbered("GOOD", 10))
+    plan(numbered("GOOD", 10), "ACME VIAL 400")
+    for lot in numbered("GOOD", 10) { expect grade(lot, 0, 0, 0).ends_with("verdict=accepted") }
     expect ask("PLAN V1 ACME VIAL 400").contains("reduced sample=20 accept=1 accept_total=3 ")
     _ = grade("V1", 1, 0, 0)
     power_loss()
@@ -775,31 +802,33 @@ test "a critical defect takes a supplier from reduced inspection straight to tig
 
 test "a critical defect begins a new spell during another, and its repeat doesn't" {
   with_server(() => {
-    interrupt_a_spell(critical: 1, major: 0)
+    plan(["BAD"], "ACME VIAL 400")
+    _ = grade("BAD", 1, 0, 0)
+    plan(["W1", "W2"], "ACME VIAL 400")
+    pass_new(numbered("GOOD", 3), "ACME VIAL 400")
+    _ = grade("W1", 1, 0, 0)
+    _ = grade("W2", 0, 0, 0)
     expect ask("SUPPLIER ACME").ends_with("tightened run=0 accepted=4 rejected=2")
 
-    pass_vials(numbered("BETTER", 4))
+    plan(numbered("BETTER", 4), "ACME VIAL 400")
+    for lot in numbered("BETTER", 4) { expect grade(lot, 0, 0, 0).ends_with("verdict=accepted") }
     expect grade("W1", 1, 0, 0).ends_with("cause=critical")
-    pass_vials(["LAST"])
+    plan(["LAST"], "ACME VIAL 400")
+    expect grade("LAST", 0, 0, 0).ends_with("verdict=accepted")
     expect ask("SUPPLIER ACME").ends_with("normal run=0 accepted=9 rejected=2")
   })
 }
 
 test "a rejection for major defects doesn't begin one" {
   with_server(() => {
-    interrupt_a_spell(critical: 0, major: 2)
+    plan(["BAD"], "ACME VIAL 400")
+    _ = grade("BAD", 1, 0, 0)
+    plan(["W1", "W2"], "ACME VIAL 400")
+    pass_new(numbered("GOOD", 3), "ACME VIAL 400")
+    _ = grade("W1", 0, 2, 0)
+    _ = grade("W2", 0, 0, 0)
     expect ask("SUPPLIER ACME").ends_with("tightened run=1 accepted=4 rejected=2")
   })
-}
-
-// Three good lots into a spell, W1 is rejected. Then W2 passes, which had been waiting beside it.
-fn interrupt_a_spell(critical: Int, major: Int) {
-  plan_vials(["BAD"])
-  _ = grade("BAD", 1, 0, 0)
-  plan_vials(["W1", "W2"])
-  pass_vials(numbered("GOOD", 3))
-  _ = grade("W1", critical, major, 0)
-  _ = grade("W2", 0, 0, 0)
 }
 
 test "a critical defect counts in the oldest data too, whatever its lot's plan or level" {
@@ -808,15 +837,15 @@ test "a critical defect counts in the oldest data too, whatever its lot's plan o
     expect ask("SUPPLIER CORE").contains("tightened run=0 ")
 
     _ = grade("B1", 1, 0, 0)
-    report(["B3"], defects: 0)
+    pass(["B3"])
     expect ask("SUPPLIER BEST").ends_with("tightened run=0 accepted=1 rejected=3")
   })
 }
 
 test "a critical defect tightens inspection even in a lot from before the latest spell" {
   with_server(() => {
-    plan_vials(["OLD"])
-    tighten_and_recover()
+    plan(["OLD"], "ACME VIAL 400")
+    tighten_and_recover("ACME BOTTLE 400")
     _ = grade("OLD", 1, 0, 0)
     expect ask("SUPPLIER ACME").ends_with("tightened run=0 accepted=5 rejected=3")
   })
@@ -824,9 +853,9 @@ test "a critical defect tightens inspection even in a lot from before the latest
 
 test "a lot that passes just as a critical defect is reported can't end tightened inspection" {
   with_server(() => {
-    inspect_small(numbered("BAD", 2), defects: 1)
-    pass_vials(numbered("GOOD", 4))
-    plan_vials(["V0", "V1"])
+    reject_new(numbered("BAD", 2), "ACME BOTTLE 400")
+    pass_new(numbered("GOOD", 4), "ACME VIAL 400")
+    plan(["V0", "V1"], "ACME VIAL 400")
     _ = race([["RESULT V0 critical=0 major=0 minor=0"], ["RESULT V1 critical=1 major=0 minor=0"]])
     expect ask("SUPPLIER ACME").ends_with("tightened run=0 accepted=5 rejected=3")
   })
@@ -835,7 +864,7 @@ test "a lot that passes just as a critical defect is reported can't end tightene
 test "a lot can be looked up before and after its result" {
   heading = "OK LOT V1 supplier=ACME item=VIAL cartons=400 inspection=normal"
   with_server(() => {
-    plan_vials(["V1"])
+    plan(["V1"], "ACME VIAL 400")
     expect ask("LOT V1") == "{heading} verdict=open"
     expect ask("LOT V2") == "ERR LOT V2 unknown_lot"
     expect ask("LOT V1 1") == "ERR LOT V1 bad_request"
@@ -849,7 +878,7 @@ test "a lot can be looked up before and after its result" {
 
 test "a lot is shown as open while its result is still being saved" {
   with_server(() => {
-    plan_vials(["V1"])
+    plan(["V1"], "ACME VIAL 400")
     set_disk_fault(:slow(2s))
     expect write_bytes("scanner", "RESULT V1 0", 500ms).bytes().is_empty()
     expect ask("LOT V1", "other").ends_with("verdict=open")
@@ -892,7 +921,7 @@ test "whatever fails, a critical defect and its supplier's tightening are saved 
   request = "RESULT V1 critical=1 major=2 minor=3"
   outcome = "critical=1 major=2 minor=3 verdict=rejected cause=critical"
   with_server(() => {
-    plan_vials(["V1"])
+    plan(["V1"], "ACME VIAL 400")
     reply = simulate(() => ask(request, "first sender"))
     power_loss()
     start([])
@@ -907,19 +936,6 @@ test "whatever fails, a critical defect and its supplier's tightening are saved 
 
 // ## Change notices
 
-fn inspect_new(supplier: Str, lot: Str, defects: Int) -> Text {
-  expect ask("PLAN {lot} {supplier} BOTTLE 400").starts_with("OK")
-  ask("RESULT {lot} {defects}")
-}
-
-fn pass_new(supplier: Str, lots: [Text]) {
-  for lot in lots { expect inspect_new(supplier, lot, 0).ends_with("accepted") }
-}
-
-fn reject_new(supplier: Str, lot: Str) {
-  expect inspect_new(supplier, lot, 2).ends_with("rejected")
-}
-
 // A data folder in the third layout (saved/0003), from the last server that took no notices.
 // - ACME's A1 to A11 all passed.
 // - BEST's B1 was rejected, and then B2 and B3 passed.
@@ -931,15 +947,15 @@ test "data from before notices opens, with each supplier's run and latest reject
     expect ask("NOTICE ACME CN-17").ends_with("normal run=0 accepted=11 rejected=0")
 
     if each(false, true) { expect ask("NOTICE BEST CN-17").starts_with("OK") }
-    pass_new("BEST", ["B4"])
-    reject_new("BEST", "B5")
+    pass_new(["B4"], "BEST BOTTLE 400")
+    reject_new(["B5"], "BEST BOTTLE 400")
     expect ask("SUPPLIER BEST").ends_with("tightened run=0 accepted=3 rejected=2")
   })
 }
 
 test "a notice takes a supplier off reduced inspection, even after a restart" {
   with_server(() => {
-    pass_new("ACME", numbered("A", 12))
+    pass_new(numbered("A", 12), "ACME BOTTLE 400")
     expect ask("SUPPLIER ACME").ends_with("reduced run=2 accepted=12 rejected=0")
     expect ask("NOTICE ACME CN-17")
       == "OK NOTICE ACME notice=CN-17 inspection=normal run=0 accepted=12 rejected=0"
@@ -951,14 +967,14 @@ test "a notice takes a supplier off reduced inspection, even after a restart" {
 
 test "a notice counts once, however it's spelled and however long ago it was entered" {
   with_server(() => {
-    pass_new("ACME", numbered("A", 10))
+    pass_new(numbered("A", 10), "ACME BOTTLE 400")
     _ = ask("NOTICE ACME CN-17")
-    pass_new("ACME", numbered("B", 3))
+    pass_new(numbered("B", 3), "ACME BOTTLE 400")
     restart_with(example.file)
     expect ask("notice acme cn-17")
       == "OK NOTICE ACME notice=CN-17 inspection=normal run=3 accepted=13 rejected=0"
     expect ask("NOTICE ACME CN-18").ends_with("normal run=0 accepted=13 rejected=0")
-    pass_new("ACME", numbered("C", 10))
+    pass_new(numbered("C", 10), "ACME BOTTLE 400")
     expect ask("NOTICE ACME CN-17")
       == "OK NOTICE ACME notice=CN-17 inspection=reduced run=0 accepted=23 rejected=0"
   })
@@ -966,39 +982,39 @@ test "a notice counts once, however it's spelled and however long ago it was ent
 
 test "a reduced lot keeps its plan through a notice, and passing it adds only to the totals" {
   with_server(() => {
-    pass_new("ACME", numbered("A", 10))
-    plan = ask("PLAN R1 ACME BOTTLE 400")
+    pass_new(numbered("A", 10), "ACME BOTTLE 400")
+    first = ask("PLAN R1 ACME BOTTLE 400")
     picks = ask("PICKS R1 1")
-    expect plan.contains("inspection=reduced sample=20 accept=1 ")
+    expect first.contains("inspection=reduced sample=20 accept=1 ")
     _ = ask("NOTICE ACME CN-17")
-    expect ask("PLAN R1 ACME BOTTLE 400") == plan and ask("PICKS R1 1") == picks
-    report(["R1"], defects: 0)
+    expect ask("PLAN R1 ACME BOTTLE 400") == first and ask("PICKS R1 1") == picks
+    pass(["R1"])
     expect ask("SUPPLIER ACME").ends_with("normal run=0 accepted=11 rejected=0")
   })
 }
 
 test "each supplier numbers its own notices, even one that has no lots" {
   with_server(() => {
-    for supplier in ["ACME", "BEST"] { pass_new(supplier, numbered(supplier, 10)) }
+    for supplier in ["ACME", "BEST"] { pass_new(numbered(supplier, 10), "{supplier} BOTTLE 400") }
     _ = ask("NOTICE ACME CN-17")
     expect ask("SUPPLIER BEST").ends_with("reduced run=0 accepted=10 rejected=0")
     expect ask("NOTICE BEST CN-17").ends_with("normal run=0 accepted=10 rejected=0")
 
     expect ask("NOTICE NEWCO 1")
       == "OK NOTICE NEWCO notice=1 inspection=normal run=0 accepted=0 rejected=0"
-    pass_new("NEWCO", numbered("N", 2))
+    pass_new(numbered("N", 2), "NEWCO BOTTLE 400")
     expect ask("NOTICE NEWCO 1").ends_with("normal run=2 accepted=2 rejected=0")
   })
 }
 
 test "a notice doesn't bring an old rejection within five lots of the next" {
   with_server(() => {
-    reject_new("ACME", "BAD1")
-    pass_new("ACME", numbered("A", 6))
+    reject_new(["BAD1"], "ACME BOTTLE 400")
+    pass_new(numbered("A", 6), "ACME BOTTLE 400")
     expect ask("NOTICE ACME CN-17").ends_with("normal run=0 accepted=6 rejected=1")
-    reject_new("ACME", "BAD2")
+    reject_new(["BAD2"], "ACME BOTTLE 400")
     expect ask("SUPPLIER ACME").ends_with("normal run=0 accepted=6 rejected=2")
-    reject_new("ACME", "BAD3")
+    reject_new(["BAD3"], "ACME BOTTLE 400")
     expect ask("SUPPLIER ACME").ends_with("tightened run=0 accepted=6 rejected=3")
   })
 }
@@ -1006,36 +1022,36 @@ test "a notice doesn't bring an old rejection within five lots of the next" {
 test "nor does it hide a recent one, even after a power failure" {
   (passed, level) = each((0, "tightened"), (3, "tightened"), (4, "normal"))
   with_server(() => {
-    reject_new("ACME", "BAD1")
-    pass_new("ACME", numbered("A", passed))
+    reject_new(["BAD1"], "ACME BOTTLE 400")
+    pass_new(numbered("A", passed), "ACME BOTTLE 400")
     _ = ask("NOTICE ACME CN-17")
     power_loss()
     start([])
-    reject_new("ACME", "BAD2")
+    reject_new(["BAD2"], "ACME BOTTLE 400")
     expect ask("SUPPLIER ACME").ends_with("{level} run=0 accepted={passed} rejected=2")
   })
 }
 
 test "a notice doesn't end tightened inspection, or let lots from before the spell count" {
   with_server(() => {
-    plan_small(["OLD"])
-    inspect_small(numbered("BAD", 2), defects: 1)
-    pass_new("ACME", numbered("A", 4))
+    plan(["OLD"], "ACME BOTTLE 400")
+    reject_new(numbered("BAD", 2), "ACME BOTTLE 400")
+    pass_new(numbered("A", 4), "ACME BOTTLE 400")
     expect ask("NOTICE ACME CN-17")
       == "OK NOTICE ACME notice=CN-17 inspection=tightened run=0 accepted=4 rejected=2"
-    pass_new("ACME", numbered("B", 4))
+    pass_new(numbered("B", 4), "ACME BOTTLE 400")
     expect ask("SUPPLIER ACME").ends_with("tightened run=4 accepted=8 rejected=2")
-    pass_new("ACME", ["LAST"])
+    pass_new(["LAST"], "ACME BOTTLE 400")
 
     _ = ask("NOTICE ACME CN-18")
-    report(["OLD"], defects: 0)
+    pass(["OLD"])
     expect ask("SUPPLIER ACME").ends_with("normal run=0 accepted=10 rejected=2")
   })
 }
 
 test "a lot's code is still new as a notice's number" {
   with_server(() => {
-    pass_new("ACME", ["1001"] + numbered("A", 9))
+    pass_new(["1001"] + numbered("A", 9), "ACME BOTTLE 400")
     expect ask("NOTICE ACME 1001")
       == "OK NOTICE ACME notice=1001 inspection=normal run=0 accepted=10 rejected=0"
   })
@@ -1043,7 +1059,7 @@ test "a lot's code is still new as a notice's number" {
 
 test "a malformed notice is refused, and changes nothing" {
   with_server(() => {
-    pass_new("ACME", numbered("A", 10))
+    pass_new(numbered("A", 10), "ACME BOTTLE 400")
     for words in ["", " CN-17 MOLD", " CN#17", " {"7".repeat(41)}"] {
       expect ask("NOTICE ACME{words}") == "ERR NOTICE ACME bad_request"
     }
@@ -1055,7 +1071,7 @@ test "a malformed notice is refused, and changes nothing" {
 
 test "no notice is acknowledged until it can be saved" {
   with_server(() => {
-    pass_new("ACME", ["A1"])
+    pass_new(["A1"], "ACME BOTTLE 400")
     set_disk_fault(:full)
     expect ask("NOTICE ACME CN-17") == "ERR NOTICE ACME try_again"
     expect ask("SUPPLIER ACME").ends_with("normal run=1 accepted=1 rejected=0")
@@ -1073,14 +1089,14 @@ test "no notice is acknowledged until it can be saved" {
 
 test "whatever fails, a notice and its supplier's fresh start are saved together" {
   with_server(() => {
-    pass_new("ACME", ["A1"])
+    pass_new(["A1"], "ACME BOTTLE 400")
     reply = simulate(() => ask("NOTICE ACME CN-17", "first sender"))
     power_loss()
     start([])
 
     is_saved = ask("SUPPLIER ACME").contains(" run=0 ")
     if reply.starts_with("OK") { expect is_saved }
-    pass_new("ACME", ["A2"])
+    pass_new(["A2"], "ACME BOTTLE 400")
     run = if is_saved { 1 } else { 0 }
     expect ask("NOTICE ACME CN-17").ends_with("normal run={run} accepted=2 rejected=0")
   })
@@ -1088,8 +1104,8 @@ test "whatever fails, a notice and its supplier's fresh start are saved together
 
 test "a notice that two scanners send as a lot passes counts once, and loses no result" {
   with_server(() => {
-    pass_new("ACME", ["A1"])
-    plan_small(["R1"])
+    pass_new(["A1"], "ACME BOTTLE 400")
+    plan(["R1"], "ACME BOTTLE 400")
     _ = race([
       ["NOTICE ACME CN-17", "PLAN N0 ACME BOTTLE 400"],
       ["RESULT R1 0"],
@@ -1098,14 +1114,14 @@ test "a notice that two scanners send as a lot passes counts once, and loses no 
 
     // R1 is in no run, whenever it passed. Each of these was planned after the notice's first
     // entry.
-    report(["N0", "N2"], defects: 0)
+    pass(["N0", "N2"])
     expect ask("SUPPLIER ACME").ends_with("normal run=2 accepted=4 rejected=0")
   })
 }
 
 test "a lot that's planned while a notice is being saved isn't given a reduced plan" {
   with_server(() => {
-    pass_new("ACME", numbered("A", 10))
+    pass_new(numbered("A", 10), "ACME BOTTLE 400")
     set_disk_fault(:slow(2s))
     expect write_bytes("scanner", "NOTICE ACME CN-17", 500ms).bytes().is_empty()
     expect ask("PLAN R1 ACME BOTTLE 400", "other").contains("inspection=normal ")
@@ -1123,7 +1139,7 @@ const pre_setback_data = embed "../test/pre-setback-data/"
 test "lots that had waited through either before the upgrade still count, unless they're reduced" {
   with_data(pre_setback_data, () => {
     expect ask("NOTICE ACME CN-17").starts_with("OK")
-    report(["W1", "N1", "R1"], defects: 0)
+    pass(["W1", "N1", "R1"])
     expect ask("SUPPLIER ACME").ends_with("normal run=1 accepted=1 rejected=0")
     expect ask("SUPPLIER BEST").ends_with("normal run=1 accepted=12 rejected=1")
   })
@@ -1131,72 +1147,68 @@ test "lots that had waited through either before the upgrade still count, unless
 
 test "they stop counting at their supplier's next notice, or when it next loses reduced inspection" {
   with_data(pre_setback_data, () => {
-    report(["W1", "N1"], defects: 0)
+    pass(["W1", "N1"])
     _ = ask("NOTICE ACME CN-18")
-    report(["W2"], defects: 0)
+    pass(["W2"])
     expect ask("SUPPLIER ACME").ends_with("normal run=0 accepted=2 rejected=0")
 
-    pass_new("BEST", numbered("C", 9))
+    pass_new(numbered("C", 9), "BEST BOTTLE 400")
     expect ask("SUPPLIER BEST").ends_with("reduced run=0 accepted=20 rejected=1")
-    reject_new("BEST", "BAD")
-    report(["N2"], defects: 0)
+    reject_new(["BAD"], "BEST BOTTLE 400")
+    pass(["N2"])
     expect ask("SUPPLIER BEST").ends_with("normal run=0 accepted=21 rejected=2")
   })
 }
 
-fn plan_bottles(lots: [Text]) {
-  for lot in lots { expect ask("PLAN {lot} ACME BOTTLE 400").starts_with("OK") }
-}
-
 test "lots from before a notice don't earn reduced inspection, even if they're asked for again" {
   with_server(() => {
-    plan_bottles(numbered("W", 10))
+    plan(numbered("W", 10), "ACME BOTTLE 400")
     _ = ask("NOTICE ACME CN-17")
     restart_with(example.file)
-    plan_bottles(["W1"])
-    report(numbered("W", 10), defects: 0)
+    plan(["W1"], "ACME BOTTLE 400")
+    pass(numbered("W", 10))
     expect ask("SUPPLIER ACME").ends_with("normal run=0 accepted=10 rejected=0")
     expect ask("PLAN B1 ACME BOTTLE 400")
       == "OK PLAN B1 inspection=normal sample=50 accept=1 pallets=10 per_pallet=40 pages=1"
 
-    pass_new("ACME", numbered("N", 9))
+    pass_new(numbered("N", 9), "ACME BOTTLE 400")
     expect ask("SUPPLIER ACME").ends_with("normal run=9 accepted=19 rejected=0")
-    pass_new("ACME", ["LAST"])
+    pass_new(["LAST"], "ACME BOTTLE 400")
     expect ask("SUPPLIER ACME").ends_with("reduced run=0 accepted=20 rejected=0")
   })
 }
 
 test "a lot still counts after a repeated notice, or another supplier's" {
   with_server(() => {
-    pass_new("ACME", numbered("A", 7))
-    plan_bottles(["W1"])
+    pass_new(numbered("A", 7), "ACME BOTTLE 400")
+    plan(["W1"], "ACME BOTTLE 400")
     expect ask("NOTICE ACME CN-17").ends_with("normal run=0 accepted=7 rejected=0")
-    plan_bottles(["W2"])
+    plan(["W2"], "ACME BOTTLE 400")
     for notice in ["ACME CN-17", "BEST CN-18"] { expect ask("NOTICE {notice}").starts_with("OK") }
-    report(["W1", "W2"], defects: 0)
+    pass(["W1", "W2"])
     expect ask("SUPPLIER ACME").ends_with("normal run=1 accepted=9 rejected=0")
   })
 }
 
 test "tightened lots from before a notice don't end tightened inspection" {
   with_server(() => {
-    for lot in numbered("BAD", 2) { reject_new("ACME", lot) }
-    plan_bottles(numbered("W", 5))
+    reject_new(numbered("BAD", 2), "ACME BOTTLE 400")
+    plan(numbered("W", 5), "ACME BOTTLE 400")
     _ = ask("NOTICE ACME CN-17")
-    report(numbered("W", 5), defects: 0)
+    pass(numbered("W", 5))
     expect ask("SUPPLIER ACME").ends_with("tightened run=0 accepted=5 rejected=2")
-    pass_new("ACME", numbered("N", 5))
+    pass_new(numbered("N", 5), "ACME BOTTLE 400")
     expect ask("SUPPLIER ACME").ends_with("normal run=0 accepted=10 rejected=2")
   })
 }
 
 test "lots from before a notice count if they're rejected, but don't keep two rejections apart" {
   with_server(() => {
-    plan_bottles(numbered("W", 5))
-    reject_new("ACME", "BAD")
+    plan(numbered("W", 5), "ACME BOTTLE 400")
+    reject_new(["BAD"], "ACME BOTTLE 400")
     _ = ask("NOTICE ACME CN-17")
-    report(numbered("W", 4), defects: 0)
-    report(["W5"], defects: 2)
+    pass(numbered("W", 4))
+    reject(["W5"])
     expect ask("SUPPLIER ACME").ends_with("tightened run=0 accepted=4 rejected=2")
   })
 }
@@ -1204,16 +1216,16 @@ test "lots from before a notice count if they're rejected, but don't keep two re
 test "old lots don't win back reduced inspection, but do count after a rejection on normal" {
   lots = numbered("W", 30)
   with_server(() => {
-    plan_bottles(lots[..20])
-    report(lots[..10], defects: 0)
-    reject_new("ACME", "BAD1")
-    report(lots[10..20], defects: 0)
+    plan(lots[..20], "ACME BOTTLE 400")
+    pass(lots[..10])
+    reject_new(["BAD1"], "ACME BOTTLE 400")
+    pass(lots[10..20])
     expect ask("SUPPLIER ACME").ends_with("normal run=0 accepted=20 rejected=1")
 
-    plan_bottles(lots[20..])
-    pass_new("ACME", numbered("N", 4))
-    reject_new("ACME", "BAD2")
-    report(lots[20..], defects: 0)
+    plan(lots[20..], "ACME BOTTLE 400")
+    pass_new(numbered("N", 4), "ACME BOTTLE 400")
+    reject_new(["BAD2"], "ACME BOTTLE 400")
+    pass(lots[20..])
     expect ask("SUPPLIER ACME").ends_with("reduced run=0 accepted=34 rejected=2")
   })
 }
@@ -1221,13 +1233,13 @@ test "old lots don't win back reduced inspection, but do count after a rejection
 test "a lot that's planned just as reduced inspection is lost counts exactly if its plan is normal" {
   setback = each("RESULT BAD 2", "NOTICE ACME CN-17")
   with_server(() => {
-    pass_new("ACME", numbered("A", 10))
-    plan_bottles(["BAD"])
+    pass_new(numbered("A", 10), "ACME BOTTLE 400")
+    plan(["BAD"], "ACME BOTTLE 400")
     replies = race([[setback], ["PLAN R1 ACME BOTTLE 400"]])
 
     // Back on reduced, R1's own level no longer keeps it out of the run.
-    pass_new("ACME", numbered("B", 10))
-    report(["R1"], defects: 0)
+    pass_new(numbered("B", 10), "ACME BOTTLE 400")
+    pass(["R1"])
     run = replies.count(reply => reply.starts_with("OK PLAN R1 inspection=normal "))
     expect ask("SUPPLIER ACME").contains("reduced run={run} accepted=21 ")
   })
@@ -1238,7 +1250,7 @@ test "a lot that's planned just as reduced inspection is lost counts exactly if 
 // The server reads both ends of a file as it starts, so these keep ACME's rows away from them.
 fn save_other_rows() {
   for supplier in ["ABLE", "ZINC"] {
-    for lot in numbered(supplier, 4) { _ = ask("PLAN {lot} {supplier} BOTTLE 10000") }
+    plan(numbered(supplier, 4), "{supplier} BOTTLE 10000")
     for number in numbered("", 40) { _ = ask("NOTICE {supplier} {number.pad_end(40, 'X')}") }
   }
 }
@@ -1250,8 +1262,8 @@ fn with_filed_rows(scenario: fn(Str)) {
   with_server(() => {
     save_other_rows()
     _ = ask("NOTICE ACME CN-17")
-    _ = ask("PLAN OPEN ACME BOTTLE 10000")
-    pass_new("ACME", ["PASSED"])
+    plan(["OPEN"], "ACME BOTTLE 10000")
+    pass_new(["PASSED"], "ACME BOTTLE 400")
 
     wait(day)  // In this time, the store moves its rows from the journal to a file.
     restart_with(example.file)
@@ -1291,12 +1303,12 @@ test "a damaged lot gets try_again and is left as it was, while other lots are s
 
       expect ask("LOT OPEN") == "ERR LOT OPEN try_again"
       expect ask("RESULT ABLE1 0").ends_with("verdict=accepted")
-      pass_new("ACME", ["NEW"])
+      pass_new(["NEW"], "ACME BOTTLE 400")
     })
 
     expect ask("LOT OPEN")
       == "OK LOT OPEN supplier=ACME item=BOTTLE cartons=10000 inspection=normal verdict=open"
-    report(["OPEN", "OPEN"], defects: 0)
+    pass(["OPEN", "OPEN"])
     expect ask("SUPPLIER ACME").ends_with("normal run=3 accepted=3 rejected=0")
   })
 }
@@ -1310,7 +1322,7 @@ test "a damaged notice gets try_again and isn't taken for a new one, and the log
       expect ask("SUPPLIER ACME").ends_with("normal run=1 accepted=1 rejected=0")
     })
 
-    report(["OPEN"], defects: 0)
+    pass(["OPEN"])
     expect ask("NOTICE ACME CN-17").ends_with("normal run=2 accepted=2 rejected=0")
   })
 }
