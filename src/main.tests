@@ -7,6 +7,7 @@ import server/scenarios {
 }
 import ./example
 import ./protocol
+import ./tables_draft { DraftItem, DraftRow }
 
 with scenarios
 
@@ -116,15 +117,10 @@ fn restart_with(file: Str) {
   start([])
 }
 
-// Restarts the server with tables in which a lot of 200 bottles gets an easier plan.
-fn ease_the_tables() {
-  restart_with(example.file.replace(`"sample": 50, "accept": 1`, `"sample": 40, "accept": 2`))
-}
-
 test "new tables apply only to new lots" {
   with_server(() => {
     first = ask("PLAN R1 ACME BOTTLE 200")
-    ease_the_tables()
+    restart_with(example.file_with("containers", 500, "20/1 40/2 80/1"))
     expect ask("PLAN R1 ACME BOTTLE 200") == first
     expect ask("PLAN R2 ACME BOTTLE 200").contains("sample=40 accept=2")
     expect ask("RESULT R1 2").ends_with("rejected")
@@ -419,45 +415,37 @@ test "SIGTERM stops the server promptly" {
 }
 
 test "the server doesn't start on tables with a mistake" {
-  broken = example.file.replace(`"up_to": 500`, `"up_to": 50`)
-  expect refusal_of(broken).contains("rising order")
+  var draft = example.draft()
+  draft.replace_row("containers", 500, DraftRow(50, "20/1 50/1 80/1"))
+  expect refusal_of(draft.file()).contains("rising order")
 }
 
-// The example's tables, with other plans in the row on that line. They're given as sample/accept,
-// with any accept_total, for reduced, normal and tightened, as in "20/1/3 50/1/5 80/1".
-fn tables_with(line: Int, plans: Str) -> Text {
-  var lines = example.file.lines().map(text => "{text}")
-  (head, _) = lines[line - 1].cut(',')
-  (_, tail) = lines[line - 1].cut_last('}')
-  var row = "{head}"
-  for i, plan in plans.words().list() {
-    level = ["reduced", "normal", "tightened"][i]
-    var fields = List<Text>()
-    for at, number in plan.split('/').list() {
-      fields.push("\"{["sample", "accept", "accept_total"][at]}\": {number}")
-    }
-
-    row.add(", \"{level}\": \{{fields.join(", ")}}")
-  }
-
-  lines[line - 1] = "{row}}{tail else ""}"
-  lines.join("\n")
-}
-
-// Expects a message that gives the reason, and the row's line or else its table and `up_to`.
-fn check_row_is_refused(line: Int, plans: Str, reason: Str) {
-  name = if line < 16 { "containers" } else if line < 20 { "printed" } else { "vials" }
-  up_to = example.file.lines()[line - 1].words().list()[1].trim_suffix(",")
-  message = refusal_of(tables_with(line, plans))
+// Puts these plans in one of the example's rows. The message has to give the reason, and either the
+// row's table and `up_to` or the line that it's on.
+fn check_row_is_refused(table: Str, up_to: Int, plans: Str, reason: Str) {
+  file = example.file_with(table, up_to, plans)
+  row = DraftRow(up_to, plans)
+  at = file.lines().find_where(line => line.contains(row.text)) else panic("the row was written")
+  message = refusal_of(file)
   expect message.contains(reason)
-  expect message.contains(":{line}: ") or message.contains("table {name}, up_to {up_to}: ")
+  expect message.contains("table {table}, up_to {up_to}: ") or message.contains(":{at + 1}: ")
 }
 
 test "a row that's refused for its smallest lot is the one that the message leads to" {
-  check_row_is_refused(11, "200/1 400/2 400/2", "smallest lot")
+  check_row_is_refused("containers", 500, "200/1 400/2 400/2", "smallest lot")
 }
 
-const row_lines = [10, 11, 12, 13, 14, 17, 18, 21, 22]
+const example_rows: List<(Text, Int)> = [
+  ("containers", 150),
+  ("containers", 500),
+  ("containers", 1200),
+  ("containers", 3200),
+  ("containers", 10_000),
+  ("printed", 1200),
+  ("printed", 10_000),
+  ("vials", 150),
+  ("vials", 500),
+]
 
 test "whatever is wrong with any row's plans, the message says so and leads to that row" {
   (plans, reason) = each(
@@ -470,7 +458,8 @@ test "whatever is wrong with any row's plans, the message says so and leads to t
     ("20/0 50/0 10001/0", "sample must be"),
     ("20/0 50/0 80/-1", "accept must be at least 0"),
   )
-  check_row_is_refused(each(row_lines), plans, reason)
+  (table, up_to) = each(example_rows)
+  check_row_is_refused(table, up_to, plans, reason)
 }
 
 test "if it's an accept_total that's wrong, the message names that too" {
@@ -483,35 +472,46 @@ test "if it's an accept_total that's wrong, the message names that too" {
     ("4000/0/1 8000/0/2 8000/0/2", "accept_total can't be easier for a row's smallest lot"),
     ("20/0 50/0 80/0/-1", "accept_total must be at least 0"),
   )
-  check_row_is_refused(each(row_lines), plans, reason)
+  (table, up_to) = each(example_rows)
+  check_row_is_refused(table, up_to, plans, reason)
 }
 
 test "a row's tightened accept can't be larger than its normal one" {
-  check_row_is_refused(11, "20/1 50/1 80/2", "tightened can't have a larger accept than normal")
+  check_row_is_refused(
+    "containers",
+    500,
+    "20/1 50/1 80/2",
+    "tightened can't have a larger accept than normal",
+  )
 }
 
 test "nor can its tightened accept_total" {
-  check_row_is_refused(22, "20/1/3 50/1/5 80/1/6", "can't have a larger accept_total than normal")
+  check_row_is_refused(
+    "vials",
+    500,
+    "20/1/3 50/1/5 80/1/6",
+    "can't have a larger accept_total than normal",
+  )
 }
 
 test "the server starts if only reduced has a smaller accept" {
-  with_tables(tables_with(11, "20/1 50/2 80/2"), () => {
+  with_tables(example.file_with("containers", 500, "20/1 50/2 80/2"), () => {
     expect ask("PLAN R1 ACME BOTTLE 151").contains("normal sample=50 accept=2")
   })
 }
 
 test "a plan's accept can't be as large as its sample" {
-  check_row_is_refused(11, "20/20 50/1 80/1", "accept must be less than its sample")
+  check_row_is_refused("containers", 500, "20/20 50/1 80/1", "accept must be less than its sample")
 }
 
 test "it may be one less" {
-  with_tables(tables_with(11, "20/19 50/1 80/1"), () => {
+  with_tables(example.file_with("containers", 500, "20/19 50/1 80/1"), () => {
     expect ask("PLAN R1 ACME BOTTLE 151").starts_with("OK")
   })
 }
 
 test "a lot that's inspected in full keeps the listed accept, however small it is" {
-  with_tables(tables_with(10, "13/1 13/1 13/1"), () => {
+  with_tables(example.file_with("containers", 150, "13/1 13/1 13/1"), () => {
     expect ask("PLAN S1 ACME BOTTLE 1")
       == "OK PLAN S1 inspection=normal sample=1 accept=1 pallets=1 per_pallet=40 pages=1"
   })
@@ -689,7 +689,9 @@ test "an accept_total may be left out, equal its accept or normal's, or be one s
     ("20/1/3 50/1/5 80/1", " accept=1 accept_total=5 pallets="),
     ("20/1/1 50/1/1 80/1/1", " accept=1 pallets="),
   )
-  with_tables(tables_with(22, plans), () => { expect ask("PLAN V1 ACME VIAL 400").contains(shown) })
+  with_tables(example.file_with("vials", 500, plans), () => {
+    expect ask("PLAN V1 ACME VIAL 400").contains(shown)
+  })
 }
 
 fn grade(lot: Str, critical: Int, major: Int, minor: Int) -> Text {
@@ -890,9 +892,9 @@ test "a lot is shown as open while its result is still being saved" {
 
 test "a lot keeps its first accept_total, which in ungraded data is its accept" {
   with_data(ungraded_data, () => {
-    restart_with(
-      example.file.replace(`"BOTTLE": {"table": "containers"`, `"BOTTLE": {"table": "vials"`)
-    )
+    var draft = example.draft()
+    draft.items["BOTTLE"] = DraftItem { table: "vials", cartons_per_pallet: 40 }
+    restart_with(draft.file())
     expect ask("LOT O1")
       == "OK LOT O1 supplier=ACME item=BOTTLE cartons=400 inspection=normal"
         + " critical=0 major=1 minor=0 verdict=accepted"

@@ -1,5 +1,6 @@
 import json
 import ./example
+import ./tables_draft { Draft, DraftItem, DraftRow }
 import ./tables_file { Listing }
 import ./units { Defects, SampleSize }
 
@@ -28,52 +29,55 @@ test "there's no plan for what the tables don't cover" {
   expect tables.plan("LABEL", 10_001, :normal) fails :lot_too_large
 }
 
-// Normal inspection is 20 cartons, with 1 defect allowed.
-fn row_json(up_to: Int, reduced: (Int, Int) = (8, 1), tightened: (Int, Int) = (20, 0)) -> Text {
-  plan_fields = [("reduced", reduced), ("normal", (20, 1)), ("tightened", tightened)].map(
-    ((level, plan)) => "\"{level}\": \{\"sample\": {plan.0}, \"accept\": {plan.1}}"
-  )
-  "\{\"up_to\": {up_to}, {plan_fields.join(", ")}}"
-}
+fn sound_row(up_to: Int) -> DraftRow { DraftRow(up_to, "8/1 20/1 20/0") }
 
 // Returns what's wrong with a file that has one item and one table, or an empty text.
-fn complaint(rows: [Text], item: Str = "CAP", table_name: Str = "caps") -> Text {
-  items = "\{\"{item}\": \{\"table\": \"caps\", \"cartons_per_pallet\": 9}}"
-  file = "\{\"items\": {items}, \"tables\": \{\"{table_name}\": [{rows.join(", ")}]}}"
-  _ = json.decode<Listing>(file).check() catch e { return "{e}" }
+fn complaint(rows: [DraftRow], item: Str = "CAP", table_name: Str = "caps") -> Text {
+  var draft = Draft {}
+  draft.items[item] = DraftItem { table: "caps", cartons_per_pallet: 9 }
+  draft.tables[table_name] = rows
+  _ = json.decode<Listing>(draft.file()).check() catch e { return "{e}" }
   ""
 }
 
 test "a mistake in the tables is refused, with the reason" {
-  expect complaint([row_json(10), row_json(11)]) == ""
+  expect complaint([sound_row(10), sound_row(11)]) == ""
   expect complaint([]).contains("must have rows")
-  expect complaint([row_json(10), row_json(each(9, 10))]).contains("rising order")
-  expect complaint([row_json(10, tightened: each((19, 0), (20, 2), (40, 4)))]).contains("easier")
-  expect complaint([row_json(10, reduced: each((21, 2), (20, 0)))]).contains("easier")
-  expect complaint([row_json(10, reduced: (0, 0))]).contains("reduced.sample")
-  expect complaint([row_json(10, tightened: (10_001, 0))]).contains("tightened.sample")
-  expect complaint([row_json(10, tightened: (20, -1))]).contains("tightened.accept")
-  expect complaint([row_json(10)], item: "cap").contains("A-Z")
-  expect complaint([row_json(10)], table_name: "lids").contains("must name one of the tables")
+  expect complaint([sound_row(10), sound_row(each(9, 10))]).contains("rising order")
+  expect complaint([sound_row(10)], item: "cap").contains("A-Z")
+  expect complaint([sound_row(10)], table_name: "lids").contains("must name one of the tables")
+
+  for (plans, reason) in [
+    ("8/1 20/1 19/0", "easier"),
+    ("8/1 20/1 20/2", "easier"),
+    ("8/1 20/1 40/4", "easier"),
+    ("21/2 20/1 20/0", "easier"),
+    ("20/0 20/1 20/0", "easier"),
+    ("0/0 20/1 20/0", "reduced.sample"),
+    ("8/1 20/1 10001/0", "tightened.sample"),
+    ("8/1 20/1 20/-1", "tightened.accept"),
+  ] {
+    expect complaint([DraftRow(10, plans)]).contains(reason)
+  }
 }
 
 // A lot of 20 would be opened in full at both levels, and pass with 2 defects only when tightened.
 // From 30 cartons up, it takes no more defects per carton to fail, but still more in all.
 test "tables are refused if tightening would make a small lot's plan easier" {
-  uneven = row_json(500, tightened: (50, 2))
+  uneven = DraftRow(500, "8/1 20/1 50/2")
   expect complaint([uneven]).contains("smallest lot")
-  expect complaint([row_json(each(19, 28)), uneven]).contains("smallest lot")
-  expect complaint([row_json(29), uneven]).contains("larger accept")
+  expect complaint([sound_row(each(19, 28)), uneven]).contains("smallest lot")
+  expect complaint([sound_row(29), uneven]).contains("larger accept")
 }
 
-test "so are tables in which a small lot's normal plan is easier than its reduced one" {
-  uneven = row_json(500, reduced: (8, 0))
-  expect complaint([row_json(14), uneven]).contains("smallest lot")
-  expect complaint([row_json(15), uneven]) == ""
+test "tables are refused if a small lot's normal plan is easier than its reduced one" {
+  uneven = DraftRow(500, "8/0 20/1 20/0")
+  expect complaint([sound_row(14), uneven]).contains("smallest lot")
+  expect complaint([sound_row(15), uneven]) == ""
 }
 
 test "a row that follows the largest lot is refused without a panic" {
-  expect complaint([row_json(1_000_000), row_json(each(1, 1_000_000))]).contains("rising order")
+  expect complaint([sound_row(1_000_000), sound_row(each(1, 1_000_000))]).contains("rising order")
 }
 
 // README.md's rules for a row of `smallest` to 5 cartons, tried on each of those sizes.
