@@ -8,6 +8,9 @@ import server/scenarios {
 import ./example
 import ./protocol
 import ./tables_draft { DraftItem, DraftRow }
+import ./scenes/scanner {
+  ask, grade, numbered, pass, pass_new, plan, reject, reject_new, tighten_and_recover,
+}
 
 with scenarios
 
@@ -18,9 +21,9 @@ fn with_machine(tables: Str, scenario: fn()) {
   scenarios.run(main, autostart: false, files: [("tables.json", tables)], scenario)
 }
 
-fn with_server(scenario: fn()) { with_tables(example.file, scenario) }
+pub fn with_server(scenario: fn()) { with_tables(example.file, scenario) }
 
-fn with_tables(tables: Str, scenario: fn()) {
+pub fn with_tables(tables: Str, scenario: fn()) {
   with_machine(tables, () => {
     start(command_line)
     scenario()
@@ -28,7 +31,7 @@ fn with_tables(tables: Str, scenario: fn()) {
 }
 
 // Starts the server on a data folder that holds these files.
-fn with_data(files: [(Str, [u8])], scenario: fn()) {
+pub fn with_data(files: [(Str, [u8])], scenario: fn()) {
   with_machine(example.file, () => {
     for (name, bytes) in files { write_file("data/{name}", bytes) }
     start(["DATA_THERE=1"] + command_line)
@@ -36,8 +39,14 @@ fn with_data(files: [(Str, [u8])], scenario: fn()) {
   })
 }
 
+pub fn restart_with(tables: Str) {
+  send_sigterm()
+  write_file("tables.json", tables)
+  start([])
+}
+
 // Expects the server to exit with 2 on these tables, and returns its message.
-fn refusal_of(tables: Str) -> Text {
+pub fn refusal_of(tables: Str) -> Text {
   var message = ""
   with_machine(tables, () => {
     outcome = run_command(command_line.join(" "))
@@ -46,12 +55,6 @@ fn refusal_of(tables: Str) -> Text {
   })
 
   message
-}
-
-// Returns the reply without its newline, or an empty text if there's none.
-fn ask(request: [u8], scanner: Str = "scanner") -> Text {
-  udp_connect_to(scanner, scenarios.port)
-  write_bytes(scanner, request, 10s).bytes().utf8_lossy().trim_suffix("\n")
 }
 
 test "a lot keeps its plan and picks, however its code is spelled and even after a power failure" {
@@ -111,12 +114,6 @@ test "two lots of the same size get different picks" {
   })
 }
 
-fn restart_with(file: Str) {
-  send_sigterm()
-  write_file("tables.json", file)
-  start([])
-}
-
 test "new tables apply only to new lots" {
   with_server(() => {
     first = ask("PLAN R1 ACME BOTTLE 200")
@@ -141,41 +138,6 @@ test "a result gets a verdict, which a recount can't change" {
       expect ask("PLAN R1 ACME BOTTLE 200") == first
     }
   })
-}
-
-// `delivery` is the rest of each lot's PLAN, as in "ACME BOTTLE 400".
-fn plan(lots: [Text], delivery: Str) {
-  for lot in lots {
-    expect ask("PLAN {lot} {delivery}").starts_with("OK PLAN {lot} ")
-  }
-}
-
-fn pass(lots: [Text]) {
-  for lot in lots {
-    expect ask("RESULT {lot} 0") == "OK RESULT {lot} defects=0 verdict=accepted"
-  }
-}
-
-// Two defects are one more than a lot of 400 bottles may have, at every level.
-fn reject(lots: [Text]) {
-  for lot in lots {
-    expect ask("RESULT {lot} 2") == "OK RESULT {lot} defects=2 verdict=rejected"
-  }
-}
-
-// A new lot is planned just before its result.
-fn pass_new(lots: [Text], delivery: Str) {
-  for lot in lots {
-    plan([lot], delivery)
-    pass([lot])
-  }
-}
-
-fn reject_new(lots: [Text], delivery: Str) {
-  for lot in lots {
-    plan([lot], delivery)
-    reject([lot])
-  }
 }
 
 test "a plan whose accept is 0 passes a lot with no defects and rejects it for one, at every level" {
@@ -256,17 +218,6 @@ test "lots that were planned before inspection tightened don't end it" {
     pass(numbered("EARLY", 5))
     expect ask("SUPPLIER ACME").ends_with("tightened run=0 accepted=5 rejected=2")
   })
-}
-
-// The codes from `prefix`1 up, as in O1, O2 and O3.
-fn numbered(prefix: Str, count: Size) -> List<Text> {
-  List.filled_by(count, i => "{prefix}{i + 1}")
-}
-
-// Takes the supplier onto tightened inspection with two new lots, and back to normal with five.
-fn tighten_and_recover(delivery: Str) {
-  reject_new(numbered("BAD", 2), delivery)
-  pass_new(numbered("BETTER", 5), delivery)
 }
 
 test "lots from before a spell don't earn reduced inspection, even if they're asked for again" {
@@ -377,31 +328,6 @@ test "when scanners disagree about a lot at the same moment, only one is heard" 
       expect verdicts.count(reply => reply.starts_with("OK")) == 1
       expect verdicts.has("ERR RESULT R1 different_result")
     })
-  })
-}
-
-test "a request with bad arguments is refused, and doesn't use up the lot's code" {
-  with_server(() => {
-    for size in ["", "0", "-1", "+1", "1.5", "1000001", "99999999999999999999", "1 0", "1 1 1"] {
-      expect ask("PLAN R1 ACME BOTTLE {size}") == "ERR PLAN R1 bad_request"
-    }
-
-    expect ask("PLAN R1 ACMÉ BOTTLE 5") == "ERR PLAN R1 bad_request"
-    expect ask(concat(["PLAN R1 ACM", [0xC9], " BOTTLE 5"])) == "ERR PLAN R1 bad_request"
-    expect ask("PLAN R1 ACME CORK 5") == "ERR PLAN R1 unknown_item"
-    expect ask("PLAN R1 ACME BOTTLE 10001") == "ERR PLAN R1 lot_too_large"
-    expect ask("PLAN R1 ACME BOTTLE 5").starts_with("OK")
-  })
-}
-
-test "a datagram that isn't a request gets no reply" {
-  with_server(() => {
-    for text in ["\n", "PLAN", "PLAN {"R".repeat(41)}", "ERR PLAN R1 bad_request", "OK PLAN R1"] {
-      expect ask(text) == ""
-    }
-
-    expect ask("PLAN R1 ACME BOTTLE 5".pad_end(1201)) == ""
-    expect ask("PLAN R1 ACME BOTTLE 5".pad_end(1200)).starts_with("OK")
   })
 }
 
@@ -694,10 +620,6 @@ test "an accept_total may be left out, equal its accept or normal's, or be one s
   })
 }
 
-fn grade(lot: Str, critical: Int, major: Int, minor: Int) -> Text {
-  ask("RESULT {lot} critical={critical} major={major} minor={minor}")
-}
-
 test "a graded result is judged by grade, and a rejection gives its first cause" {
   with_server(() => {
     for i, (critical, major, minor, verdict) in [
@@ -722,47 +644,6 @@ test "a plan with no accept_total holds major and minor defects together to its 
     expect grade("L1", 0, 0, 1).ends_with("verdict=accepted")
     expect grade("L2", 0, 1, 1).ends_with("verdict=rejected cause=total")
     expect grade("L3", 1, 0, 0).ends_with("verdict=rejected cause=critical")
-  })
-}
-
-test "the three grades are needed once each, in any order and any case" {
-  words = ["MINOR=4", "critical=0", "Major=1"]
-  with_server(() => {
-    plan(["V1"], "ACME VIAL 400")
-    for i in 0..27 {
-      sent = [words[i / 9], words[i / 3 % 3], words[i % 3]]
-      expect ask("result v1 {sent.join(" ")}")
-        == if words.all(word => sent.has(word)) {
-          "OK RESULT V1 critical=0 major=1 minor=4 verdict=accepted"
-        } else {
-          "ERR RESULT V1 bad_request"
-        }
-    }
-  })
-}
-
-test "a malformed graded result is refused, and leaves the lot open" {
-  with_server(() => {
-    plan(["V1"], "ACME VIAL 400")
-    for words in [
-      "major=1",
-      "major=1 minor=0",
-      "0 1 0",
-      "critical=0 major=1 major=1",
-      "critical=0 major=1 minor",
-      "critical=0 major=1 minors=0",
-      "critical=0 major=1 total=0",
-      "critical=0 major=1 minor=0 minor=0",
-    ] {
-      expect ask("RESULT V1 {words}") == "ERR RESULT V1 bad_request"
-    }
-
-    for count in ["", "-1", "+1", "=1", " 1", "1.0", "é", "9223372036854775808"] {
-      expect ask("RESULT V1 critical=0 major={count} minor=0") == "ERR RESULT V1 bad_request"
-    }
-
-    expect grade("V1", 0, 0, 3).ends_with("verdict=accepted")
-    expect grade("V2", 0, 0, 0) == "ERR RESULT V2 unknown_lot"
   })
 }
 
@@ -1056,18 +937,6 @@ test "a lot's code is still new as a notice's number" {
     pass_new(["1001"] + numbered("A", 9), "ACME BOTTLE 400")
     expect ask("NOTICE ACME 1001")
       == "OK NOTICE ACME notice=1001 inspection=normal run=0 accepted=10 rejected=0"
-  })
-}
-
-test "a malformed notice is refused, and changes nothing" {
-  with_server(() => {
-    pass_new(numbered("A", 10), "ACME BOTTLE 400")
-    for words in ["", " CN-17 MOLD", " CN#17", " {"7".repeat(41)}"] {
-      expect ask("NOTICE ACME{words}") == "ERR NOTICE ACME bad_request"
-    }
-
-    expect ask("NOTICE") == ""
-    expect ask("SUPPLIER ACME").ends_with("reduced run=0 accepted=10 rejected=0")
   })
 }
 
