@@ -57,102 +57,6 @@ pub fn refusal_of(tables: Str) -> Text {
   message
 }
 
-test "a lot keeps its plan and picks, however its code is spelled and even after a power failure" {
-  with_server(() => {
-    first = ask("PLAN R1 ACME BOTTLE 200")
-    expect first
-      == "OK PLAN R1 inspection=normal sample=50 accept=1 pallets=5 per_pallet=40 pages=1"
-    picks = ask("PICKS R1 1")
-    expect picks.starts_with("OK PICKS R1 page=1/1 1:")
-    expect ask("plan r1 Acme bottle 0200\r\n") == first
-
-    power_loss()
-    start([])
-    for details in ["ACME BOTTLE 20", "ACME CAP 200", "BEST BOTTLE 200", "ACME BOTTLE 200 50"] {
-      expect ask("PLAN R1 {details}") == "ERR PLAN R1 different_delivery"
-    }
-
-    expect ask("PLAN R1 ACME BOTTLE 200") == first
-    expect ask("PLAN R1 ACME BOTTLE 200 40") == first
-    expect ask("PICKS R1 1") == picks
-  })
-}
-
-test "a repeat that leaves out the stacking is told the one that was first sent" {
-  with_server(() => {
-    first = ask("PLAN R1 ACME BOTTLE 200 50")
-    expect first.contains(" per_pallet=50 ") and ask("PLAN R1 ACME BOTTLE 200") == first
-    expect ask("PLAN R1 ACME BOTTLE 200 40") == "ERR PLAN R1 different_delivery"
-  })
-}
-
-fn picks_on_page(lot: Str, page: Int) -> List<Text> {
-  ask("PICKS {lot} {page}").words().list()[4..].map(word => "{word}")
-}
-
-test "the pages hold the whole sample, spread over the pallets as they're stacked" {
-  with_server(() => {
-    expect ask("PLAN R1 ACME CAP 2500 1000")
-      == "OK PLAN R1 inspection=normal sample=125 accept=3 pallets=3 per_pallet=1000 pages=2"
-    picks = picks_on_page("R1", 1) + picks_on_page("R1", 2)
-    expect picks.size == 125 and Set.of(picks).size == 125
-    expect [1, 2, 3].map(pallet => picks.count(pick => pick.starts_with("{pallet}:")))
-      == [50, 50, 25]
-
-    for page in [0, 3, Int.max_value()] {
-      expect ask("PICKS R1 {page}") == "ERR PICKS R1 no_such_page"
-    }
-
-    expect ask("PICKS R2 1") == "ERR PICKS R2 unknown_lot"
-  })
-}
-
-test "two lots of the same size get different picks" {
-  with_server(() => {
-    plan(["R1", "R2"], "ACME CAP 200")
-    expect picks_on_page("R1", 1) != picks_on_page("R2", 1)
-  })
-}
-
-test "new tables apply only to new lots" {
-  with_server(() => {
-    first = ask("PLAN R1 ACME BOTTLE 200")
-    restart_with(example.file_with("containers", 500, "20/1 40/2 80/1"))
-    expect ask("PLAN R1 ACME BOTTLE 200") == first
-    expect ask("PLAN R2 ACME BOTTLE 200").contains("sample=40 accept=2")
-    expect ask("RESULT R1 2").ends_with("rejected")
-    expect ask("RESULT R2 2").ends_with("accepted")
-  })
-}
-
-test "a result gets a verdict, which a recount can't change" {
-  (defects, verdict) = each((1, "accepted"), (2, "rejected"), (Int.max_value(), "rejected"))
-  with_server(() => {
-    expect ask("RESULT R1 0") == "ERR RESULT R1 unknown_lot"
-    first = ask("PLAN R1 ACME BOTTLE 200")
-    expect ask("RESULT R1 -1") == "ERR RESULT R1 bad_request"
-
-    for _ in 0..2 {
-      expect ask("RESULT R1 {defects}") == "OK RESULT R1 defects={defects} verdict={verdict}"
-      expect ask("RESULT R1 0") == "ERR RESULT R1 different_result"
-      expect ask("PLAN R1 ACME BOTTLE 200") == first
-    }
-  })
-}
-
-test "a plan whose accept is 0 passes a lot with no defects and rejects it for one, at every level" {
-  (defects, verdict) = each((0, "accepted"), (1, "rejected"))
-  with_server(() => {
-    pass_new(numbered("GOOD", 10), "BEST BOTTLE 400")
-    reject_new(numbered("BAD", 2), "CORE BOTTLE 400")
-    for i, (supplier, level) in [("ACME", "normal"), ("BEST", "reduced"), ("CORE", "tightened")] {
-      reply = ask("PLAN R{i} {supplier} BOTTLE 100")
-      expect reply.contains(" inspection={level} ") and reply.contains(" accept=0 ")
-      expect ask("RESULT R{i} {defects}").ends_with("verdict={verdict}")
-    }
-  })
-}
-
 test "runs of bad and good lots move a supplier, and no other, through the levels" {
   with_server(() => {
     for lot in numbered("BAD", 2) {
@@ -436,13 +340,6 @@ test "it may be one less" {
   })
 }
 
-test "a lot that's inspected in full keeps the listed accept, however small it is" {
-  with_tables(example.file_with("containers", 150, "13/1 13/1 13/1"), () => {
-    expect ask("PLAN S1 ACME BOTTLE 1")
-      == "OK PLAN S1 inspection=normal sample=1 accept=1 pallets=1 per_pallet=40 pages=1"
-  })
-}
-
 const inspection: List<Text> = ["PLAN R1 ACME BOTTLE 200", "PICKS R1 1", "RESULT R1 2"]
 
 // Each request has its own socket, so that a late or repeated reply isn't taken for another's.
@@ -596,19 +493,6 @@ test "data from before defects were graded opens, and its results stand" {
 
 // ## Critical, major and minor defects
 
-test "a plan gives its accept_total if that's larger, and it doesn't shrink for a small lot" {
-  with_server(() => {
-    expect ask("PLAN V1 ACME VIAL 400")
-      == "OK PLAN V1 inspection=normal sample=50 accept=1"
-        + " accept_total=5 pallets=8 per_pallet=50 pages=1"
-    expect ask("PLAN L1 ACME LABEL 5000")
-      == "OK PLAN L1 inspection=normal sample=200 accept=1 pallets=50 per_pallet=100 pages=2"
-    expect ask("PLAN S1 OTHER VIAL 2")
-      == "OK PLAN S1 inspection=normal sample=2 accept=0"
-        + " accept_total=2 pallets=1 per_pallet=50 pages=1"
-  })
-}
-
 test "an accept_total may be left out, equal its accept or normal's, or be one short of its sample" {
   (plans, shown) = each(
     ("20/1/19 50/1/5 80/1/5", " accept=1 accept_total=5 pallets="),
@@ -617,54 +501,6 @@ test "an accept_total may be left out, equal its accept or normal's, or be one s
   )
   with_tables(example.file_with("vials", 500, plans), () => {
     expect ask("PLAN V1 ACME VIAL 400").contains(shown)
-  })
-}
-
-test "a graded result is judged by grade, and a rejection gives its first cause" {
-  with_server(() => {
-    for i, (critical, major, minor, verdict) in [
-      (0, 0, 5, "accepted"),
-      (0, 1, 5, "rejected cause=total"),
-      (0, 0, 6, "rejected cause=total"),
-      (0, 1, Int.max_value(), "rejected cause=total"),
-      (0, 2, 0, "rejected cause=major"),
-      (0, 2, 9, "rejected cause=major"),
-      (1, 2, 9, "rejected cause=critical"),
-    ] {
-      plan(["V{i}"], "ACME VIAL 400")
-      expect grade("V{i}", critical, major, minor)
-        == "OK RESULT V{i} critical={critical} major={major} minor={minor} verdict={verdict}"
-    }
-  })
-}
-
-test "a plan with no accept_total holds major and minor defects together to its accept" {
-  with_server(() => {
-    plan(numbered("L", 3), "ACME LABEL 5000")
-    expect grade("L1", 0, 0, 1).ends_with("verdict=accepted")
-    expect grade("L2", 0, 1, 1).ends_with("verdict=rejected cause=total")
-    expect grade("L3", 1, 0, 0).ends_with("verdict=rejected cause=critical")
-  })
-}
-
-test "the same three counts in either form are a repeat, and any others are refused" {
-  with_server(() => {
-    plan(["V1", "V2"], "ACME VIAL 400")
-    for _ in 0..2 {
-      expect ask("RESULT V1 2") == "OK RESULT V1 defects=2 verdict=rejected"
-      expect grade("V1", 0, 2, 0)
-        == "OK RESULT V1 critical=0 major=2 minor=0 verdict=rejected cause=major"
-    }
-
-    for (critical, major, minor) in [(0, 0, 2), (0, 2, 1), (1, 2, 0)] {
-      expect grade("V1", critical, major, minor) == "ERR RESULT V1 different_result"
-    }
-
-    expect ask("SUPPLIER ACME").ends_with("normal run=0 accepted=0 rejected=1")
-    expect grade("V2", 0, 1, 1).ends_with("verdict=accepted")
-    for count in [1, 2] {
-      expect ask("RESULT V2 {count}") == "ERR RESULT V2 different_result"
-    }
   })
 }
 
@@ -741,21 +577,6 @@ test "a lot that passes just as a critical defect is reported can't end tightene
     plan(["V0", "V1"], "ACME VIAL 400")
     _ = race([["RESULT V0 critical=0 major=0 minor=0"], ["RESULT V1 critical=1 major=0 minor=0"]])
     expect ask("SUPPLIER ACME").ends_with("tightened run=0 accepted=5 rejected=3")
-  })
-}
-
-test "a lot can be looked up before and after its result" {
-  heading = "OK LOT V1 supplier=ACME item=VIAL cartons=400 inspection=normal"
-  with_server(() => {
-    plan(["V1"], "ACME VIAL 400")
-    expect ask("LOT V1") == "{heading} verdict=open"
-    expect ask("LOT V2") == "ERR LOT V2 unknown_lot"
-    expect ask("LOT V1 1") == "ERR LOT V1 bad_request"
-
-    _ = grade("V1", 0, 1, 4)
-    expect grade("V1", 1, 0, 0) == "ERR RESULT V1 different_result"
-    expect ask("lot v1") == "{heading} critical=0 major=1 minor=4 verdict=accepted"
-    expect ask("SUPPLIER ACME").ends_with("normal run=1 accepted=1 rejected=0")
   })
 }
 

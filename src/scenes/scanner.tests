@@ -1,8 +1,6 @@
 // The requests that many scenes send, as a scanner would.
 import server/scenarios { udp_connect_to, write_bytes }
 
-with scenarios
-
 // Returns the reply without its newline, or an empty text if there's none.
 pub fn ask(request: [u8], scanner: Str = "scanner") -> Text {
   udp_connect_to(scanner, scenarios.port)
