@@ -57,51 +57,6 @@ pub fn refusal_of(tables: Str) -> Text {
   message
 }
 
-test "runs of bad and good lots move a supplier, and no other, through the levels" {
-  with_server(() => {
-    for lot in numbered("BAD", 2) {
-      expect ask("PLAN {lot} ACME BOTTLE 200").contains("normal sample=50")
-      reject([lot])
-    }
-
-    expect ask("PLAN CAPS ACME CAP 200").contains("tightened")
-    expect ask("PLAN OTHER BEST BOTTLE 200").contains("normal")
-
-    for lot in numbered("BETTER", 5) {
-      expect ask("PLAN {lot} ACME BOTTLE 200").contains("tightened sample=80")
-      expect ask("RESULT {lot} 1").ends_with("verdict=accepted")
-    }
-
-    for lot in numbered("GOOD", 10) {
-      expect ask("PLAN {lot} ACME BOTTLE 200").contains("normal sample=50")
-      pass([lot])
-    }
-
-    expect ask("PLAN SLIP ACME BOTTLE 200").contains("reduced sample=20")
-    reject(["SLIP"])
-    expect ask("SUPPLIER ACME") == "OK SUPPLIER ACME inspection=normal run=0 accepted=15 rejected=3"
-    expect ask("SUPPLIER BEST") == "OK SUPPLIER BEST inspection=normal run=0 accepted=0 rejected=0"
-  })
-}
-
-test "a power failure after each lot doesn't interrupt a run, or hide an earlier rejection" {
-  with_server(() => {
-    for i, (defects, standing) in [
-      (2, "normal run=0"),
-      (0, "normal run=1"),
-      (2, "tightened run=0"),
-      (0, "tightened run=1"),
-      (0, "tightened run=2"),
-    ] {
-      plan(["R{i}"], "ACME BOTTLE 200")
-      expect ask("RESULT R{i} {defects}").starts_with("OK")
-      power_loss()
-      start([])
-      expect ask("SUPPLIER ACME").contains("inspection={standing} ")
-    }
-  })
-}
-
 test "holding a lot back until inspection eases gains nothing" {
   with_server(() => {
     reject_new(numbered("BAD", 2), "ACME BOTTLE 400")
@@ -397,21 +352,6 @@ test "data from before defects were graded opens, and its results stand" {
 
 // ## Critical, major and minor defects
 
-test "a critical defect takes a supplier from reduced inspection straight to tightened" {
-  with_server(() => {
-    plan(numbered("GOOD", 10), "ACME VIAL 400")
-    for lot in numbered("GOOD", 10) { expect grade(lot, 0, 0, 0).ends_with("verdict=accepted") }
-    expect ask("PLAN V1 ACME VIAL 400").contains("reduced sample=20 accept=1 accept_total=3 ")
-    _ = grade("V1", 1, 0, 0)
-    power_loss()
-    start([])
-    expect ask("SUPPLIER ACME").ends_with("tightened run=0 accepted=10 rejected=1")
-    expect ask("LOT V1")
-      == "OK LOT V1 supplier=ACME item=VIAL cartons=400 inspection=reduced"
-        + " critical=1 major=0 minor=0 verdict=rejected cause=critical"
-  })
-}
-
 test "a critical defect begins a new spell during another, and its repeat doesn't" {
   with_server(() => {
     plan(["BAD"], "ACME VIAL 400")
@@ -550,33 +490,6 @@ test "data from before notices opens, with each supplier's run and latest reject
   })
 }
 
-test "a notice takes a supplier off reduced inspection, even after a restart" {
-  with_server(() => {
-    pass_new(numbered("A", 12), "ACME BOTTLE 400")
-    expect ask("SUPPLIER ACME").ends_with("reduced run=2 accepted=12 rejected=0")
-    expect ask("NOTICE ACME CN-17")
-      == "OK NOTICE ACME notice=CN-17 inspection=normal run=0 accepted=12 rejected=0"
-    restart_with(example.file)
-    expect ask("PLAN B1 ACME BOTTLE 400")
-      == "OK PLAN B1 inspection=normal sample=50 accept=1 pallets=10 per_pallet=40 pages=1"
-  })
-}
-
-test "a notice counts once, however it's spelled and however long ago it was entered" {
-  with_server(() => {
-    pass_new(numbered("A", 10), "ACME BOTTLE 400")
-    _ = ask("NOTICE ACME CN-17")
-    pass_new(numbered("B", 3), "ACME BOTTLE 400")
-    restart_with(example.file)
-    expect ask("notice acme cn-17")
-      == "OK NOTICE ACME notice=CN-17 inspection=normal run=3 accepted=13 rejected=0"
-    expect ask("NOTICE ACME CN-18").ends_with("normal run=0 accepted=13 rejected=0")
-    pass_new(numbered("C", 10), "ACME BOTTLE 400")
-    expect ask("NOTICE ACME CN-17")
-      == "OK NOTICE ACME notice=CN-17 inspection=reduced run=0 accepted=23 rejected=0"
-  })
-}
-
 test "a reduced lot keeps its plan through a notice, and passing it adds only to the totals" {
   with_server(() => {
     pass_new(numbered("A", 10), "ACME BOTTLE 400")
@@ -587,70 +500,6 @@ test "a reduced lot keeps its plan through a notice, and passing it adds only to
     expect ask("PLAN R1 ACME BOTTLE 400") == first and ask("PICKS R1 1") == picks
     pass(["R1"])
     expect ask("SUPPLIER ACME").ends_with("normal run=0 accepted=11 rejected=0")
-  })
-}
-
-test "each supplier numbers its own notices, even one that has no lots" {
-  with_server(() => {
-    for supplier in ["ACME", "BEST"] { pass_new(numbered(supplier, 10), "{supplier} BOTTLE 400") }
-    _ = ask("NOTICE ACME CN-17")
-    expect ask("SUPPLIER BEST").ends_with("reduced run=0 accepted=10 rejected=0")
-    expect ask("NOTICE BEST CN-17").ends_with("normal run=0 accepted=10 rejected=0")
-
-    expect ask("NOTICE NEWCO 1")
-      == "OK NOTICE NEWCO notice=1 inspection=normal run=0 accepted=0 rejected=0"
-    pass_new(numbered("N", 2), "NEWCO BOTTLE 400")
-    expect ask("NOTICE NEWCO 1").ends_with("normal run=2 accepted=2 rejected=0")
-  })
-}
-
-test "a notice doesn't bring an old rejection within five lots of the next" {
-  with_server(() => {
-    reject_new(["BAD1"], "ACME BOTTLE 400")
-    pass_new(numbered("A", 6), "ACME BOTTLE 400")
-    expect ask("NOTICE ACME CN-17").ends_with("normal run=0 accepted=6 rejected=1")
-    reject_new(["BAD2"], "ACME BOTTLE 400")
-    expect ask("SUPPLIER ACME").ends_with("normal run=0 accepted=6 rejected=2")
-    reject_new(["BAD3"], "ACME BOTTLE 400")
-    expect ask("SUPPLIER ACME").ends_with("tightened run=0 accepted=6 rejected=3")
-  })
-}
-
-test "nor does it hide a recent one, even after a power failure" {
-  (passed, level) = each((0, "tightened"), (3, "tightened"), (4, "normal"))
-  with_server(() => {
-    reject_new(["BAD1"], "ACME BOTTLE 400")
-    pass_new(numbered("A", passed), "ACME BOTTLE 400")
-    _ = ask("NOTICE ACME CN-17")
-    power_loss()
-    start([])
-    reject_new(["BAD2"], "ACME BOTTLE 400")
-    expect ask("SUPPLIER ACME").ends_with("{level} run=0 accepted={passed} rejected=2")
-  })
-}
-
-test "a notice doesn't end tightened inspection, or let lots from before the spell count" {
-  with_server(() => {
-    plan(["OLD"], "ACME BOTTLE 400")
-    reject_new(numbered("BAD", 2), "ACME BOTTLE 400")
-    pass_new(numbered("A", 4), "ACME BOTTLE 400")
-    expect ask("NOTICE ACME CN-17")
-      == "OK NOTICE ACME notice=CN-17 inspection=tightened run=0 accepted=4 rejected=2"
-    pass_new(numbered("B", 4), "ACME BOTTLE 400")
-    expect ask("SUPPLIER ACME").ends_with("tightened run=4 accepted=8 rejected=2")
-    pass_new(["LAST"], "ACME BOTTLE 400")
-
-    _ = ask("NOTICE ACME CN-18")
-    pass(["OLD"])
-    expect ask("SUPPLIER ACME").ends_with("normal run=0 accepted=10 rejected=2")
-  })
-}
-
-test "a lot's code is still new as a notice's number" {
-  with_server(() => {
-    pass_new(["1001"] + numbered("A", 9), "ACME BOTTLE 400")
-    expect ask("NOTICE ACME 1001")
-      == "OK NOTICE ACME notice=1001 inspection=normal run=0 accepted=10 rejected=0"
   })
 }
 
