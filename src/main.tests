@@ -1,6 +1,6 @@
 // Starts and stops the real main, on a simulated network, disk and clock. The tests in scenes/ use
 // these helpers to try the running server, with a file for each subject.
-import server/scenarios { checkpoint, run_command, send_sigterm, start, write_file }
+import server/scenarios { checkpoint, main_host, run_command, send_sigterm, start, write_file }
 import ./example
 import ./scenes/scanner { plan }
 
@@ -55,5 +55,18 @@ test "SIGTERM stops the server promptly" {
     since = checkpoint()
     send_sigterm()
     expect since.exit_codes() == [0] and checkpoint().at - since.at < 1000
+  })
+}
+
+fn has_folder(name: Str) -> Bool { main_host().edit_disk(disk => disk.folders.has(name)) }
+
+test "with DATA_THERE=1, the server refuses a data folder that's missing, and doesn't make it" {
+  with_machine(example.file, () => {
+    outcome = run_command("DATA_THERE=1 {command_line.join(" ")} --data missing")
+    expect outcome.exit_code == 2 and outcome.stderr.contains("DATA_THERE")
+    expect not has_folder("missing")
+
+    start(command_line + ["--data", "missing"])
+    expect has_folder("missing")
   })
 }

@@ -101,3 +101,14 @@ test "a lot's code is still new as a notice's number" {
       == "OK NOTICE ACME notice=1001 inspection=normal run=0 accepted=10 rejected=0"
   })
 }
+
+test "two notices are both new even if supplier and number would read alike when joined" {
+  with_server(() => {
+    pass_new(["R1"], "A BOTTLE 400")
+    pass_new(["R2"], "A/B BOTTLE 400")
+    expect ask("NOTICE A B/C")
+      == "OK NOTICE A notice=B/C inspection=normal run=0 accepted=1 rejected=0"
+    expect ask("NOTICE A/B C")
+      == "OK NOTICE A/B notice=C inspection=normal run=0 accepted=1 rejected=0"
+  })
+}

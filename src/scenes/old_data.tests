@@ -159,3 +159,19 @@ test "lots that waited through an uncounted setback stop counting at their suppl
     expect ask("SUPPLIER BEST").ends_with("normal run=0 accepted=21 rejected=2")
   })
 }
+
+// ## Since every setback has been counted
+
+// ACME and BEST each had a lot rejected, passed two, sent the notice CN-17, and passed one more.
+const since_setbacks = embed "../../test/data/0005-since-setbacks/"
+
+test "saved data remembers how far back a rejection lies, on both sides of a notice" {
+  with_data(since_setbacks, () => {
+    reject_new(["A5"], "ACME BOTTLE 400")
+    expect ask("SUPPLIER ACME").ends_with("tightened run=0 accepted=3 rejected=2")
+
+    pass_new(["B5"], "BEST BOTTLE 400")
+    reject_new(["B6"], "BEST BOTTLE 400")
+    expect ask("SUPPLIER BEST").ends_with("normal run=0 accepted=4 rejected=2")
+  })
+}

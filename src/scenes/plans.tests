@@ -2,7 +2,8 @@
 import server/scenarios { power_loss, start }
 import ../example
 import ../main { restart_with, with_server, with_tables }
-import ./scanner { ask, plan }
+import ../tables_draft { DraftItem }
+import ./scanner { ask, grade, plan }
 
 with scenarios
 
@@ -95,5 +96,25 @@ test "new tables apply only to new lots" {
     expect ask("PLAN R2 ACME BOTTLE 200").contains("sample=40 accept=2")
     expect ask("RESULT R1 2").ends_with("rejected")
     expect ask("RESULT R2 2").ends_with("accepted")
+  })
+}
+
+test "a lot keeps its plan and picks if its item is dropped from the tables, or stacked otherwise" {
+  requests = ["PLAN V1 ACME VIAL 400", "PLAN B1 ACME BOTTLE 400", "PICKS V1 1"]
+  with_server(() => {
+    first = requests.map(request => ask(request))
+    expect first.all(reply => reply.starts_with("OK"))
+    expect first[1].contains(" pallets=10 per_pallet=40 ")
+
+    var draft = example.draft()
+    draft.items.swap_remove("VIAL")
+    draft.items["BOTTLE"] = DraftItem { table: "containers", cartons_per_pallet: 100 }
+    restart_with(draft.file())
+
+    expect requests.map(request => ask(request)) == first
+    expect ask("PLAN V2 ACME VIAL 400") == "ERR PLAN V2 unknown_item"
+    expect ask("PLAN B2 ACME BOTTLE 400")
+      == "OK PLAN B2 inspection=normal sample=50 accept=1 pallets=4 per_pallet=100 pages=1"
+    expect grade("V1", 0, 1, 4).ends_with("verdict=accepted")
   })
 }

@@ -1,4 +1,4 @@
-// Malformed requests, and datagrams that aren't requests at all.
+// How a request's words are read, and what happens if they're malformed.
 import server/scenarios
 import ../main { with_server }
 import ./scanner { ask, grade, numbered, pass_new, plan }
@@ -13,6 +13,14 @@ test "a datagram that isn't a request gets no reply" {
 
     expect ask("PLAN R1 ACME BOTTLE 5".pad_end(1201)) == ""
     expect ask("PLAN R1 ACME BOTTLE 5".pad_end(1200)).starts_with("OK")
+  })
+}
+
+test "a name may be a verb, and may hold punctuation" {
+  with_server(() => {
+    expect ask("PLAN plan a/b_c.d BOTTLE 400").starts_with("OK PLAN PLAN ")
+    expect ask("LOT PLAN")
+      == "OK LOT PLAN supplier=A/B_C.D item=BOTTLE cartons=400 inspection=normal verdict=open"
   })
 }
 

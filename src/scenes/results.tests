@@ -1,6 +1,7 @@
 // The verdict that a lot's result gets, and what stands once it has one.
 import server/scenarios
-import ../main { with_server }
+import ../example
+import ../main { with_server, with_tables }
 import ./scanner { ask, grade, numbered, pass_new, plan, reject_new }
 
 with scenarios
@@ -44,6 +45,26 @@ test "a plan with no accept_total holds major and minor defects together to its 
     expect grade("L1", 0, 0, 1).ends_with("verdict=accepted")
     expect grade("L2", 0, 1, 1).ends_with("verdict=rejected cause=total")
     expect grade("L3", 1, 0, 0).ends_with("verdict=rejected cause=critical")
+  })
+}
+
+test "the same count can be rejected on reduced inspection, and accepted on normal" {
+  with_server(() => {
+    pass_new(numbered("A", 10), "ACME BOTTLE 400")
+    expect ask("PLAN R1 ACME BOTTLE 10000").contains("inspection=reduced sample=80 accept=4 ")
+    expect ask("PLAN N1 BEST BOTTLE 10000").contains("inspection=normal sample=200 accept=5 ")
+    expect ask("RESULT R1 5").ends_with("verdict=rejected")
+    expect ask("RESULT N1 5").ends_with("verdict=accepted")
+  })
+}
+
+test "an accept_total of null is taken as not listed, and only in its own row" {
+  with_tables(example.file_with("vials", 500, "20/1/null 50/1/null 80/1/null"), () => {
+    expect ask("PLAN V1 ACME VIAL 400")
+      == "OK PLAN V1 inspection=normal sample=50 accept=1 pallets=8 per_pallet=50 pages=1"
+    expect grade("V1", 0, 0, 2).ends_with("verdict=rejected cause=total")
+    plan(["V2"], "ACME VIAL 2")
+    expect grade("V2", 0, 0, 2).ends_with("verdict=accepted")
   })
 }
 

@@ -64,3 +64,20 @@ test "a critical defect takes a supplier from reduced inspection straight to tig
         + " critical=1 major=0 minor=0 verdict=rejected cause=critical"
   })
 }
+
+test "runs follow the order in which results arrive, and not the order of the plans" {
+  with_server(() => {
+    plan(numbered("A", 6), "ACME BOTTLE 400")
+    plan(numbered("B", 6), "BEST BOTTLE 400")
+
+    reject(["A1", "A2"])
+    pass(["A3", "A4", "A5", "A6"])
+
+    reject(["B1"])
+    pass(["B3", "B4", "B5", "B6"])
+    reject(["B2"])
+
+    expect ask("SUPPLIER ACME").ends_with("tightened run=0 accepted=4 rejected=2")
+    expect ask("SUPPLIER BEST").ends_with("normal run=0 accepted=4 rejected=2")
+  })
+}

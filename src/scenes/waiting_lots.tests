@@ -68,6 +68,18 @@ test "a critical defect tightens inspection even in a lot from before the latest
   })
 }
 
+test "a reduced lot keeps its plan through a critical defect, and passing adds only to the totals" {
+  with_server(() => {
+    pass_new(numbered("A", 10), "ACME BOTTLE 400")
+    plan(["W1", "W2"], "ACME BOTTLE 400")
+    expect grade("W1", 1, 0, 0).ends_with("verdict=rejected cause=critical")
+    expect ask("PLAN W2 ACME BOTTLE 400")
+      == "OK PLAN W2 inspection=reduced sample=20 accept=1 pallets=10 per_pallet=40 pages=1"
+    expect ask("RESULT W2 1").ends_with("verdict=accepted")
+    expect ask("SUPPLIER ACME").ends_with("tightened run=0 accepted=11 rejected=1")
+  })
+}
+
 // ## Which rejections begin a spell
 
 test "lots that wait through a single rejection still count" {

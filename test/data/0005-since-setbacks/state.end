@@ -1,0 +1,2 @@
+
+465036744 8411 29 2 3853
