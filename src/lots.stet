@@ -20,11 +20,12 @@ pub type Lot {
   pub readonly level: Level,
   pub readonly plan: Plan,
   pub readonly picks: List<Pick>,
-  pub readonly defects: Counts? = none,  // none until the result is reported
-  pub readonly setbacks: Setbacks = 0,   // its supplier's setbacks when it was planned
+  pub readonly counts: Counts? = none,  // none until the result is reported
+  pub readonly setbacks: Setbacks = 0,  // its supplier's setbacks when it was planned
 }
 
-pub Lot is store.Row { setbacks as "spell" }
+// These fields were first saved under other names, which they keep so that earlier data opens.
+pub Lot is store.Row { counts as "defects", setbacks as "spell" }
 
 pub spec fn Lot.has_whole_sample(self) -> Bool {
   @picks.size == @plan.sample
@@ -40,7 +41,7 @@ pub spec fn Lot.is_planned_for(self, delivery: Delivery, tables: Tables) -> Bool
     and per_pallet == @layout.per_pallet
     and tables.prescribes(delivery.item, delivery.cartons, @level, @plan)
     and @has_whole_sample()
-    and @defects is none
+    and @counts is none
 }
 
 pub spec fn Lot.is_same_delivery(self, delivery: Delivery) -> Bool {
@@ -82,4 +83,4 @@ pub fn Lot.matches(self, delivery: Delivery) -> Bool {
     and (delivery.per_pallet is none or delivery.per_pallet == @layout.per_pallet)
 }
 
-pub fn Lot.with_result(self, defects: Counts) -> Lot { Lot { ..self, defects } }
+pub fn Lot.with_result(self, counts: Counts) -> Lot { Lot { ..self, counts } }

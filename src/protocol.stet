@@ -174,13 +174,13 @@ pub fn lot_text(lot: Lot) -> Text {
     "supplier={lot.supplier} item={lot.item} cartons={lot.layout.cartons}"
       + " inspection={lot.level.name} "
   )
-  claim if lot.defects is some(counts) {
+  claim if lot.counts is some(counts) {
     ends_with_grades(result, counts, lot.plan.verdict(counts))
   } else {
     result.ends_with(" verdict=open")
   }
 
-  outcome = if lot.defects is some(counts) {
+  outcome = if lot.counts is some(counts) {
     graded_text(counts, lot.plan.verdict(counts))
   } else {
     "verdict=open"

@@ -65,7 +65,7 @@ pub State is saved_state.Stored {
 fn is_kept(before: Lot?, after: Lot?) -> Bool {
   earlier = before else return true
   later = after else return false
-  earlier.defects is none
+  earlier.counts is none
     and later.supplier == earlier.supplier
     and later.item == earlier.item
     and later.layout == earlier.layout
@@ -79,7 +79,7 @@ fn new_lots_are_fair(before: State, after: State) -> Bool {
   after.lots.all_changes(before.lots, (_, earlier, later) => {
     (none, some(lot)) = (earlier, later) else return true
     standing = before.record(lot.supplier).standing
-    lot.defects is none and lot.level == standing.level and lot.setbacks == standing.setbacks
+    lot.counts is none and lot.level == standing.level and lot.setbacks == standing.setbacks
   })
 }
 
@@ -134,7 +134,7 @@ fn enters_notice_for(supplier: Code, before: State, after: State) -> Bool {
   })
 }
 
-fn verdict_of(lot: Lot) -> Verdict? { verdict_by(lot.plan, try lot.defects) }
+fn verdict_of(lot: Lot) -> Verdict? { verdict_by(lot.plan, try lot.counts) }
 
 // The rules and claims work this out for themselves, so that a slip in `Plan.verdict` breaks them.
 fn verdict_by(plan: Plan, counts: Counts) -> Verdict {
@@ -186,10 +186,10 @@ spec fn sets_back(supplier: Code, before: State, after: State) -> Bool {
 
 spec fn finds_critical(supplier: Code, before: State, after: State) -> Bool {
   any code: Code {
-    before.lots.row(code)?.defects is none
+    before.lots.row(code)?.counts is none
       and after.lots.row(code) is some(lot)
       and lot.supplier == supplier
-      and lot.defects is some(counts)
+      and lot.counts is some(counts)
       and counts.critical > 0
   }
 }
@@ -248,18 +248,18 @@ pub fn State.plan_lot(edit self, code: Code, delivery: Delivery, tables: Tables,
 
 // Judges a lot by its own plan, and adds it to its supplier's record. A repeat gets the same
 // verdict, and changes nothing.
-pub fn State.report(edit self, code: Code, defects: Counts) -> Verdict fails Refusal {
+pub fn State.report(edit self, code: Code, counts: Counts) -> Verdict fails Refusal {
   spec planned = (old @lots).row(code)
 
-  claim succeeds == (planned is some(first) and (first.defects is none or first.defects == defects))
+  claim succeeds == (planned is some(first) and (first.counts is none or first.counts == counts))
   claim if succeeds and planned is some(first) {
-    verdict_by(first.plan, defects) == result and @lots.row(code)?.defects == defects
+    verdict_by(first.plan, counts) == result and @lots.row(code)?.counts == counts
   }
 
   claim @keeps_other_lots(old self, code)
 
   // Only a lot's first result is counted, and only for that lot's supplier.
-  claim if succeeds and planned is some(first) and first.defects is none {
+  claim if succeeds and planned is some(first) and first.counts is none {
     earlier = (old self).saved_record(first.supplier)
     outcome = Outcome { level: first.level, setbacks: first.setbacks, verdict: result }
     @saved_record(first.supplier).follows(earlier, outcome)
@@ -269,7 +269,7 @@ pub fn State.report(edit self, code: Code, defects: Counts) -> Verdict fails Ref
   }
 
   // The first report of a critical defect tightens the lot's supplier, however old the lot is.
-  claim if planned is some(first) and first.defects is none and defects.critical > 0 {
+  claim if planned is some(first) and first.counts is none and counts.critical > 0 {
     standing = @saved_record(first.supplier).standing
     standing.level is :tightened and standing.run == 0
   }
@@ -287,13 +287,13 @@ pub fn State.report(edit self, code: Code, defects: Counts) -> Verdict fails Ref
   }
 
   lot = @lot(code)
-  verdict = lot.plan.verdict(defects)
-  if lot.defects is some(reported) {
-    if reported != defects { fail :different_result }
+  verdict = lot.plan.verdict(counts)
+  if lot.counts is some(reported) {
+    if reported != counts { fail :different_result }
     return verdict
   }
 
-  @lots.put(code, lot.with_result(defects))
+  @lots.put(code, lot.with_result(counts))
   record =
     @record(lot.supplier).after(Outcome { level: lot.level, setbacks: lot.setbacks, verdict })
   @suppliers.put(lot.supplier, record)

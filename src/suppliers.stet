@@ -19,6 +19,7 @@ pub data Standing {
   before_notice: Size = 0,          // lots accepted between that rejection and the latest notice
 }
 
+// `setbacks` once counted only spells. It keeps its saved name, so that earlier data opens.
 pub Standing is Bytes { setbacks as "spell" }
 
 pub data Record { standing: Standing = Standing {}, accepted: Size = 0, rejected: Size = 0 }
@@ -156,9 +157,9 @@ pub proof fn notice_begins_a_history(standing: Standing) {
 
 // ## Proof that the level is exactly the one that README.md's table gives
 
-// Every verdict that counted, oldest first, and how many of them came before the present level
-// or the latest notice.
-pub spec data History { level: Level, verdicts: List<Verdict>, level_began: Int, setbacks: Int }
+// Every verdict that counted, oldest first. `fresh_start` is how many of them came before the
+// latest notice or change of level.
+pub spec data History { level: Level, verdicts: List<Verdict>, fresh_start: Int, setbacks: Int }
 
 spec fn History.after(self, outcome: Outcome) -> History {
   was_easier = (outcome.level, @level) is (:reduced, :normal | :tightened) | (:normal, :tightened)
@@ -166,13 +167,13 @@ spec fn History.after(self, outcome: Outcome) -> History {
   if (was_easier or predates_setback) and outcome.verdict is :accepted { return self }
 
   verdicts = @verdicts + [outcome.verdict]
-  at_this_level = verdicts.size - @level_began
+  fresh_lots = verdicts.size - @fresh_start
   is_critical = outcome.verdict is :rejected(:critical)
   level: Level = match @level {
     _ if is_critical => :tightened
     :normal if outcome.verdict is :rejected(_) and @has_rejection_in_last(4) => :tightened
-    :tightened if at_this_level >= 5 and ends_in_good_run(verdicts, 5) => :normal
-    :normal if at_this_level >= 10 and ends_in_good_run(verdicts, 10) => :reduced
+    :tightened if fresh_lots >= 5 and ends_in_good_run(verdicts, 5) => :normal
+    :normal if fresh_lots >= 10 and ends_in_good_run(verdicts, 10) => :reduced
     :reduced if outcome.verdict is :rejected(_) => :normal
     else => @level
   }
@@ -182,7 +183,7 @@ spec fn History.after(self, outcome: Outcome) -> History {
   History {
     level,
     verdicts,
-    level_began: if level == @level { @level_began } else { verdicts.size },
+    fresh_start: if level == @level { @fresh_start } else { verdicts.size },
     setbacks: @setbacks + if begins_spell or loses_reduced { 1 } else { 0 },
   }
 }
@@ -191,7 +192,7 @@ spec fn History.after_notice(self) -> History {
   History {
     ..self,
     level: if @level is :reduced { :normal } else { @level },
-    level_began: @verdicts.size,
+    fresh_start: @verdicts.size,
     setbacks: @setbacks + 1,
   }
 }
@@ -206,15 +207,15 @@ pub spec fn Standing.agrees_with(self, history: History) -> Bool {
   last_rejection = run_began - @before_notice - 1
   @level == history.level
     and @setbacks == history.setbacks
-    and 0 <= history.level_began <= run_began
+    and 0 <= history.fresh_start <= run_began
     and ends_in_good_run(history.verdicts, @before_notice + @run)
     and if @follows_rejection {
       @level is not :reduced
         and last_rejection >= 0
         and history.verdicts[last_rejection] is :rejected(_)
-        and (@before_notice == 0 or run_began == history.level_began)
+        and (@before_notice == 0 or run_began == history.fresh_start)
     } else {
-      run_began == history.level_began and not history.has_rejection_in_last(4)
+      run_began == history.fresh_start and not history.has_rejection_in_last(4)
     }
 }
 
@@ -222,7 +223,7 @@ pub proof fn new_standing_agrees_with_table() {
   claim Standing {}.agrees_with(History {
     level: :normal,
     verdicts: [],
-    level_began: 0,
+    fresh_start: 0,
     setbacks: 0,
   })
 }

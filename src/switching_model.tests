@@ -4,7 +4,8 @@ import ./plans { Level, Verdict }
 pub type RunLength = Int where 1 <= it <= 12
 
 // A plain version of the rules, which looks back through every verdict that counted.
-pub data Model { level: Level = :normal, verdicts: List<Verdict> = [], level_began: Int = 0 }
+// `fresh_start` is how many of them came before the latest notice or change of level.
+pub data Model { level: Level = :normal, verdicts: List<Verdict> = [], fresh_start: Int = 0 }
 
 pub fn Model.add(edit self, planned_at: Level, verdict: Verdict) {
   was_easier = (planned_at, @level) is (:reduced, :normal | :tightened) | (:normal, :tightened)
@@ -20,21 +21,21 @@ pub fn Model.add(edit self, planned_at: Level, verdict: Verdict) {
     else => @level
   }
 
-  if level != @level { @level_began = @verdicts.size }
+  if level != @level { @fresh_start = @verdicts.size }
   @level = level
 }
 
 // The supplier starts its level afresh, but only accepted lots can end tightened inspection.
 pub fn Model.add_notice(edit self) {
   if @level is :reduced { @level = :normal }
-  @level_began = @verdicts.size
+  @fresh_start = @verdicts.size
 }
 
 fn Model.has_run_of(self, lots: Size) -> Bool {
-  @verdicts[@level_began..].last_items(lots).count(verdict => verdict is :accepted) == lots
+  @verdicts[@fresh_start..].last_items(lots).count(verdict => verdict is :accepted) == lots
 }
 
 pub fn Model.run(self) -> Int {
-  at_this_level = @verdicts[@level_began..]
-  at_this_level.reversed().find_where(verdict => verdict is :rejected(_)) else at_this_level.size
+  fresh = @verdicts[@fresh_start..]
+  fresh.reversed().find_where(verdict => verdict is :rejected(_)) else fresh.size
 }

@@ -85,10 +85,10 @@ fn run(subject: Code, command: Command, tables: Tables) -> Text {
     code == subject and command == :plan(delivery) and identical(used, tables)
   }
 
-  claim before State.report(_, code, defects) {
+  claim before State.report(_, code, counts) {
     code == subject and command is :result(report) and match report {
-      :single(major) => defects == Counts { critical: 0, major, minor: 0 }
-      :graded(counts) => defects == counts
+      :single(major) => counts == Counts { critical: 0, major, minor: 0 }
+      :graded(sent) => counts == sent
     }
   }
 

@@ -4,8 +4,8 @@ const max_code_size = 40
 const max_cartons = 1_000_000
 const max_sample = 10_000
 
-// The name of a lot, a supplier or an item. It has one spelling, so that retyping it in another
-// case can't draw a second sample.
+// The name of a lot, a supplier or an item, or a notice's number. It has one spelling, so that
+// retyping it in another case can't draw a second sample, or enter a notice twice.
 pub type Code = Text where is_code(it), "must be 1 to 40 of A-Z, 0-9, '-', '_', '.' and '/'"
 
 // A number of cartons. The limit bounds the work that one datagram can ask for.
