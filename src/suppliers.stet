@@ -2,7 +2,9 @@
 import bytes { Bytes }
 import ./plans { Level, Verdict }
 
-const rejection_window = 5  // Two rejections within this many lots tighten inspection.
+// Two rejections within five lots tighten inspection, so at most this many lie between them.
+const max_lots_between_rejections = 3
+
 const run_to_normal = 5
 const run_to_reduced = 10
 
@@ -14,9 +16,9 @@ pub type Setbacks = Size
 pub data Standing {
   level: Level = :normal,
   run: Size = 0,                    // lots accepted since a rejection, notice or change of level
-  follows_rejection: Bool = false,  // whether a rejection began the run, leaving notices aside
+  follows_rejection: Bool = false,  // whether a lot has been rejected since inspection last eased
   setbacks: Setbacks = 0,           // how many it has had so far
-  before_notice: Size = 0,          // lots accepted between that rejection and the latest notice
+  before_notice: Size = 0,          // lots accepted between the last rejection and a later notice
 }
 
 // `setbacks` once counted only spells. It keeps its saved name, so that earlier data opens.
@@ -68,8 +70,15 @@ pub fn Standing.after(self, outcome: Outcome) -> Standing {
   }
 }
 
+// How many accepted lots have counted since the last rejection. A notice sets the run to 0, so
+// those from before it are kept in `before_notice`. It's none if no lot has been rejected, or if
+// inspection has eased since, as that takes enough lots to put the rejection out of reach.
+fn Standing.lots_since_rejection(self) -> Int? {
+  if @follows_rejection { @before_notice + @run } else { none }
+}
+
 fn Standing.after_rejection(self) -> Standing {
-  is_second = @follows_rejection and @before_notice + @run + 2 <= rejection_window
+  is_second = @lots_since_rejection() is some(lots) and lots <= max_lots_between_rejections
   level: Level = if is_second or @level is :tightened { :tightened } else { :normal }
   is_setback = level.strictness > @level.strictness
   Standing {
@@ -98,7 +107,7 @@ pub fn Standing.after_notice(self) -> Standing {
     level: if @level is :tightened { :tightened } else { :normal },
     run: 0,
     setbacks: @setbacks + 1,
-    before_notice: if @follows_rejection { @before_notice + @run } else { 0 },
+    before_notice: @lots_since_rejection() else 0,
   }
 }
 
