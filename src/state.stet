@@ -61,7 +61,8 @@ pub fn State.plan_lot(edit self, code: Code, delivery: Delivery, tables: Tables,
 
   // The lot that's returned is the one that's saved, and nothing else changes.
   claim if succeeds { @lots.row(code) == result } else { identical(self, old self) }
-  claim @keeps_other_lots(old self, code) and identical(@suppliers, old @suppliers)
+  claim @has_same_lots_except(old self, code) and @has_same_notices(old self)
+  claim identical(@suppliers, old @suppliers)
 
   if @lots.get(code) is some(known) {
     if not known.matches(delivery) { fail :different_delivery }
@@ -83,7 +84,7 @@ pub fn State.report(edit self, code: Code, counts: Counts) -> Verdict fails Refu
     verdict_by(first.plan, counts) == result and @lots.row(code)?.counts == counts
   }
 
-  claim @keeps_other_lots(old self, code)
+  claim @has_same_lots_except(old self, code) and @has_same_notices(old self)
 
   // Only a lot's first result is counted, and only for that lot's supplier.
   claim if succeeds and planned is some(first) and first.counts is none {
@@ -141,7 +142,7 @@ pub fn State.enter_notice(edit self, supplier: Code, notice: Code) -> Record {
       and result.standing.level
         == (if was.standing.level is :tightened { :tightened } else { :normal })
       and @suppliers.differs_only_at(old @suppliers, supplier)
-      and @notices.differs_only_at(old @notices, (supplier, notice))
+      and @has_same_notices_except(old self, supplier, notice)
   } else {
     identical(self, old self)
   }

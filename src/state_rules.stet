@@ -25,9 +25,10 @@ pub State is saved_state.Stored {
     )
     proved require keeps_standings
 
-    notices_are_kept = after.notices.all_changes(before.notices, (_, earlier, _) => earlier is none)
-    keeps_notices = tx.keeps_rule("a notice is never forgotten", notices_are_kept)
-    proved require keeps_notices
+    none_is_forgotten =
+      after.notices.all_changes(before.notices, (_, earlier, _) => earlier is none)
+    remembers_notices = tx.keeps_rule("a notice is never forgotten", none_is_forgotten)
+    proved require remembers_notices
 
     // These are only proved, since a check would count each pallet's picks, or read every lot.
     if not tx.skips_proof {
@@ -109,10 +110,14 @@ fn standings_follow_events(before: State, after: State) -> Bool {
   results_move_standings and notices_move_standings and moves_have_causes
 }
 
+// Whether any of the notices that this change enters is the supplier's. A table can only be asked
+// about all of its changes, so this asks the opposite question.
 fn enters_notice_for(supplier: Code, before: State, after: State) -> Bool {
-  not after.notices.all_changes(before.notices, ((sender, _), _, later) => {
+  all_are_from_others = after.notices.all_changes(before.notices, ((sender, _), _, later) => {
     sender != supplier or later is none
   })
+
+  not all_are_from_others
 }
 
 fn verdict_of(lot: Lot) -> Verdict? { verdict_by(lot.plan, try lot.counts) }

@@ -18,15 +18,22 @@ spec fn State.saved_record(self, supplier: Code) -> Record {
 
 // ## What a change leaves alone
 
-spec fn State.keeps_other_lots(self, before: State, code: Code) -> Bool {
+spec fn State.has_same_lots_except(self, before: State, code: Code) -> Bool {
   every other: Code {
     other == code or identical(@lots.row(other), before.lots.row(other))
   }
 }
 
-pub spec fn State.keeps_notices(self, before: State) -> Bool { identical(@notices, before.notices) }
+pub spec fn State.has_same_notices(self, before: State) -> Bool {
+  identical(@notices, before.notices)
+}
 
-pub spec fn State.keeps_other_notices(self, before: State, supplier: Code, notice: Code) -> Bool {
+pub spec fn State.has_same_notices_except(
+  self,
+  before: State,
+  supplier: Code,
+  notice: Code,
+) -> Bool {
   @notices.differs_only_at(before.notices, (supplier, notice))
 }
 

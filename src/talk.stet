@@ -139,7 +139,7 @@ fn run(subject: Code, command: Command, tables: Tables) -> Text {
     :plan(delivery) => {
       seed = Random.bytes(8).load_le64(0)
       lot = database.change(rules.no_caller(), (state, _) => {
-        claim state.keeps_notices(old state)
+        claim state.has_same_notices(old state)
 
         state.plan_lot(subject, delivery, tables, seed)
       })
@@ -152,7 +152,7 @@ fn run(subject: Code, command: Command, tables: Tables) -> Text {
     }
     :result(report) => {
       verdict = database.change(rules.no_caller(), (state, _) => {
-        claim state.keeps_notices(old state)
+        claim state.has_same_notices(old state)
 
         state.report(subject, report.counts())
       })
@@ -163,7 +163,7 @@ fn run(subject: Code, command: Command, tables: Tables) -> Text {
     :supplier => protocol.record_text(database.state().record(subject))
     :notice(notice) => {
       record = database.change(rules.no_caller(), (state, _) => {
-        claim state.keeps_other_notices(old state, subject, notice)
+        claim state.has_same_notices_except(old state, subject, notice)
 
         state.enter_notice(subject, notice)
       })
