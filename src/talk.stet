@@ -7,7 +7,7 @@ import server/saved_state
 import server/store
 import ./lots { Lot }
 import ./plans { Counts, Verdict }
-import ./protocol { Command, Report, Request }
+import ./protocol { Command, Heading, Report, Request }
 import ./refusal { Refusal }
 import ./state { State, database }
 import ./suppliers { Record }
@@ -46,8 +46,8 @@ fn handle_datagram(socket: net.Socket, datagram: Datagram, tables: Tables) {
   // A change that can't read a saved row doesn't fail, but stops its caller's task.
   reply = tasks.isolated(() => reply_to(request, tables)) catch stop {
     code = stop.code else "none"
-    Log.line("a request about {request.heading.subject} was stopped: {stop}, with code {code}")
-    request.heading.error("try_again")
+    heading = request.heading
+    try_again(heading, "a request about {heading.subject} was stopped: {stop}, with code {code}")
   }
 
   // If the reply is lost, the scanner asks again.
@@ -69,14 +69,17 @@ fn reply_to(request: Request, tables: Tables) -> Text {
   body = run(heading.subject, command, tables) catch e {
     match e {
       Refusal(refusal) => return heading.error(refusal.name)
-      error.Error(cause) => {
-        Log.line("the store failed: {cause}")
-        return heading.error("try_again")
-      }
+      error.Error(cause) => return try_again(heading, "the store failed: {cause}")
     }
   }
 
   heading.ok(body)
+}
+
+// The reply to a request that couldn't be finished. Only the log is told why.
+fn try_again(heading: Heading, why: LogLine) -> Text {
+  Log.line(why)
+  heading.error("try_again")
 }
 
 fn run(subject: Code, command: Command, tables: Tables) -> Text {
