@@ -5,7 +5,7 @@ import tasks
 import server/rules
 import server/saved_state
 import server/store
-import ./lots { Lot }
+import ./lots { Delivery, Lot }
 import ./plans { Counts, Verdict }
 import ./protocol { Command, Heading, Report, Request }
 import ./refusal { Refusal }
@@ -61,7 +61,8 @@ fn reply_to(request: Request, tables: Tables) -> Text {
     subject == request.heading.subject and command == request.command and identical(used, tables)
   }
 
-  claim every run(_, _, _) returned body { shows_body(result, request, body) }
+  claim every run(_, _, _) returned body { result.ends_with(" {request.heading.subject} {body}\n") }
+
   claim result.starts_with("OK ") == (run returned _)
 
   heading = request.heading
@@ -82,118 +83,100 @@ fn try_again(heading: Heading, why: LogLine) -> Text {
   heading.error("try_again")
 }
 
+// Carries out a command, and returns the body of its reply.
 fn run(subject: Code, command: Command, tables: Tables) -> Text {
-  // A lot is only planned or judged by a request that names it, and with that request's details.
+  // A change is only made by a request that asks for it, to its own subject and with its details.
   claim before State.plan_lot(_, code, delivery, used, _) {
     code == subject and command == :plan(delivery) and identical(used, tables)
   }
 
-  claim before State.report(_, code, counts) {
-    code == subject and command is :result(report) and match report {
-      :single(major) => counts == Counts { critical: 0, major, minor: 0 }
-      :graded(sent) => counts == sent
-    }
+  claim before State.report(_, code, counts) { code == subject and reports(command, counts) }
+  claim before State.enter_notice(_, code, notice) {
+    code == subject and command == :notice(notice)
   }
 
-  // So it is with a supplier and its notice.
-  claim before State.enter_notice(_, supplier, notice) {
-    supplier == subject and command == :notice(notice)
-  }
-
-  // The reply is made from what the state answered about the request's own subject.
-  claim if succeeds and command is :plan(_) {
-    any State.plan_lot(_, _, _, _, _) returned lot { shows_plan(result, lot) }
-  }
-
-  claim if succeeds and command is :picks(page) {
-    any State.lot(_, code) returned lot { code == subject and shows_picks(result, lot, page) }
-  }
-
-  claim if succeeds and command is :result(report) {
-    any State.report(_, _, _) returned verdict { shows_verdict(result, report, verdict) }
-  }
-
-  claim if succeeds and command is :lot {
-    any State.lot(_, code) returned lot { code == subject and shows_lot(result, lot) }
-  }
-
-  claim if succeeds and command is :supplier {
-    any State.record(_, code) returned record { code == subject and shows_record(result, record) }
-  }
-
-  claim if succeeds and command is :notice(notice) {
-    any State.enter_notice(_, _, _) returned record { shows_notice(result, notice, record) }
-  }
-
-  // Looking something up changes nothing.
+  // A lookup makes no change, and nothing makes a second, which could go round the first's claims.
   claim if command is :picks(_) | :lot | :supplier { saved_state.Database.change never called }
-
-  // No other request makes a second change, which could go round the claims about its first.
   claim saved_state.Database.change.calls.size <= 1
 
-  // A request only fails in its call to the store, or for a page that the lot doesn't have.
-  claim if fails {
-    saved_state.Database.change failed _
-      or store.read_state failed _
-      or protocol.picks_text failed _
-  }
+  claim if succeeds { shows_answer(result, subject, command) }
+  claim if fails { has_cause_to_fail() }
 
   match command {
-    :plan(delivery) => {
-      seed = Random.bytes(8).load_le64(0)
-      lot = database.change(rules.no_caller(), (state, _) => {
-        claim state.has_same_notices(old state)
-
-        state.plan_lot(subject, delivery, tables, seed)
-      })
-
-      protocol.plan_text(lot)
-    }
-    :picks(page) => {
-      lot = store.read_state(database.state(), state => state.lot(subject))
-      protocol.picks_text(lot.picks, page)
-    }
-    :result(report) => {
-      verdict = database.change(rules.no_caller(), (state, _) => {
-        claim state.has_same_notices(old state)
-
-        state.report(subject, report.counts())
-      })
-
-      protocol.verdict_text(report, verdict)
-    }
-    :lot => protocol.lot_text(store.read_state(database.state(), state => state.lot(subject)))
+    :plan(delivery) => protocol.plan_text(save_plan(subject, delivery, tables))
+    :picks(page) => protocol.picks_text(read_lot(subject).picks, page)
+    :result(report) => protocol.verdict_text(report, save_result(subject, report.counts()))
+    :lot => protocol.lot_text(read_lot(subject))
     :supplier => protocol.record_text(database.state().record(subject))
-    :notice(notice) => {
-      record = database.change(rules.no_caller(), (state, _) => {
-        claim state.has_same_notices_except(old state, subject, notice)
+    :notice(notice) => protocol.notice_text(notice, save_notice(subject, notice))
+  }
+}
 
-        state.enter_notice(subject, notice)
-      })
+// ## Calls to the store
 
-      protocol.notice_text(notice, record)
+fn read_lot(code: Code) -> Lot { store.read_state(database.state(), state => state.lot(code)) }
+
+// The store's rules let any change enter a notice, so each of these three says which notices it
+// leaves alone. The claim is on the closure so that it covers the whole change, including any call
+// that's added to it later.
+
+fn save_plan(code: Code, delivery: Delivery, tables: Tables) -> Lot {
+  seed = Random.bytes(8).load_le64(0)
+  database.change(rules.no_caller(), (state, _) => {
+    claim state.has_same_notices(old state)
+
+    state.plan_lot(code, delivery, tables, seed)
+  })
+}
+
+fn save_result(code: Code, counts: Counts) -> Verdict {
+  database.change(rules.no_caller(), (state, _) => {
+    claim state.has_same_notices(old state)
+
+    state.report(code, counts)
+  })
+}
+
+fn save_notice(supplier: Code, notice: Code) -> Record {
+  database.change(rules.no_caller(), (state, _) => {
+    claim state.has_same_notices_except(old state, supplier, notice)
+
+    state.enter_notice(supplier, notice)
+  })
+}
+
+// ## The terms in `run`'s claims
+
+spec fn reports(command: Command, counts: Counts) -> Bool {
+  command is :result(report) and match report {
+    :single(major) => counts == Counts { critical: 0, major, minor: 0 }
+    :graded(sent) => counts == sent
+  }
+}
+
+// The text is made from what the state answered about the request's own subject.
+spec fn shows_answer(text: Text, subject: Code, command: Command) -> Bool {
+  match command {
+    :plan(_) => any State.plan_lot(_, _, _, _, _) returned lot { text == protocol.plan_text(lot) }
+    :picks(page) => any State.lot(_, code) returned lot {
+      code == subject and protocol.picks_text(lot.picks, page) returns shown and text == shown
+    }
+    :result(report) => any State.report(_, _, _) returned verdict {
+      text == protocol.verdict_text(report, verdict)
+    }
+    :lot => any State.lot(_, code) returned lot {
+      code == subject and text == protocol.lot_text(lot)
+    }
+    :supplier => any State.record(_, code) returned record {
+      code == subject and text == protocol.record_text(record)
+    }
+    :notice(notice) => any State.enter_notice(_, _, _) returned record {
+      text == protocol.notice_text(notice, record)
     }
   }
 }
 
-spec fn shows_body(text: Text, request: Request, body: Text) -> Bool {
-  text.ends_with(" {request.heading.subject} {body}\n")
-}
-
-spec fn shows_plan(text: Text, lot: Lot) -> Bool { text == protocol.plan_text(lot) }
-
-spec fn shows_picks(text: Text, lot: Lot, page: Int) -> Bool {
-  protocol.picks_text(lot.picks, page) returns shown and text == shown
-}
-
-spec fn shows_verdict(text: Text, report: Report, verdict: Verdict) -> Bool {
-  text == protocol.verdict_text(report, verdict)
-}
-
-spec fn shows_lot(text: Text, lot: Lot) -> Bool { text == protocol.lot_text(lot) }
-
-spec fn shows_record(text: Text, record: Record) -> Bool { text == protocol.record_text(record) }
-
-spec fn shows_notice(text: Text, notice: Code, record: Record) -> Bool {
-  text == protocol.notice_text(notice, record)
+// A request only fails in its call to the store, or for a page that the lot doesn't have.
+spec fn has_cause_to_fail() -> Bool {
+  saved_state.Database.change failed _ or store.read_state failed _ or protocol.picks_text failed _
 }
