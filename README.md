@@ -1,49 +1,47 @@
 # How Many to Inspect
 
-A UDP server that tells a receiving dock how many cartons to sample, and which. It judges each lot by the critical, major and minor defects found, and tightens or eases inspection as each supplier's record changes. A supplier that sends a change notice has to earn reduced inspection afresh, with new lots.
+A drug maker's quality department can't open every carton of bottles, caps and labels that arrives, so it inspects a sample. This UDP server tells the scanners at the receiving dock how many cartons to open, and which. It then accepts or rejects the delivery by the defects that were found.
 
-## Running it
+A delivery of one item from one supplier is a *lot*. Its *plan* comes from the department's tables, and says how many cartons to sample and how many defects to accept. The cartons to open are its *picks*. Each supplier is on one of three *levels* of inspection, which are reduced, normal and tightened. Bad lots move it to a stricter level, and runs of good ones move it to an easier one. A supplier that sends a *change notice*, to say that it has changed how its goods are made, has to earn reduced inspection afresh.
+
+## From plan to verdict
+Build the server, and start it with the example's tables and no saved data:
 
     stet build
     tmp/main --listen 127.0.0.1:7400 --tables tables.json --data data
 
-Then play a scanner, in bash:
+Then play a scanner in a second terminal, in bash:
 
     $ exec 3<>/dev/udp/127.0.0.1/7400
     $ ask() { echo "$*" >&3; head -n 1 <&3; }
-    $ ask PLAN R1001 ACME BOTTLE 100
-    OK PLAN R1001 inspection=normal sample=13 accept=0 pallets=3 per_pallet=40 pages=1
+
+ACME has delivered six cartons of vials, stacked four to a pallet, and the dock calls this lot R1001. Ask for its plan, and then for the first page of its picks:
+
+    $ ask PLAN R1001 ACME VIAL 6 4
+    OK PLAN R1001 inspection=normal sample=6 accept=0 accept_total=2 pallets=2 per_pallet=4 pages=1
     $ ask PICKS R1001 1
-    OK PICKS R1001 page=1/1 1:4 1:9 1:21 1:22 1:37 2:2 2:15 2:18 2:30 2:33 3:5 3:11 3:19
-    $ ask RESULT R1001 0
-    OK RESULT R1001 defects=0 verdict=accepted
-    $ ask SUPPLIER ACME
-    OK SUPPLIER ACME inspection=normal run=1 accepted=1 rejected=0
+    OK PICKS R1001 page=1/1 1:1 1:2 1:3 1:4 2:1 2:2
+
+The pick `2:1` is the first carton on the second pallet. A lot this small is opened in full. Defects are graded as critical, major or minor, and a critical one always rejects a lot. This plan accepts no major defects (`accept`), and up to two major and minor ones together (`accept_total`). The inspector finds one minor defect, so the lot passes:
+
+    $ ask RESULT R1001 critical=0 major=0 minor=1
+    OK RESULT R1001 critical=0 major=0 minor=1 verdict=accepted
+
+The next lot has 400 cartons, so 50 are picked at random, spread over its pallets. They hold one defect too many in total:
+
     $ ask PLAN R1002 ACME VIAL 400
     OK PLAN R1002 inspection=normal sample=50 accept=1 accept_total=5 pallets=8 per_pallet=50 pages=1
     $ ask RESULT R1002 critical=0 major=1 minor=5
     OK RESULT R1002 critical=0 major=1 minor=5 verdict=rejected cause=total
+
+You can look up a lot or a supplier's record at any time, or enter a change notice:
+
     $ ask LOT R1002
     OK LOT R1002 supplier=ACME item=VIAL cartons=400 inspection=normal critical=0 major=1 minor=5 verdict=rejected cause=total
+    $ ask SUPPLIER ACME
+    OK SUPPLIER ACME inspection=normal run=0 accepted=1 rejected=1
     $ ask NOTICE ACME CN-17
     OK NOTICE ACME notice=CN-17 inspection=normal run=0 accepted=1 rejected=1
-
-Picks are random, so yours will differ. **Keep the port on a trusted network.** There's no sign-in, and a reply can be much larger than its request.
-
-**After the first start, set `DATA_THERE=1`** in the server's environment. Otherwise a wrong or unmounted `--data` starts it with no lots, and with every supplier on normal inspection.
-
-An earlier version's data opens as it is. If that version didn't grade defects, its counts are read as major defects, and each lot's `accept_total` is its `accept`. **Its waiting lots count as they did before, until their supplier's next notice, spell or loss of reduced inspection** (see Switching). So a lot that had already waited through one of those may still ease inspection. **Take a backup before you upgrade,** since a version that didn't take notices refuses the data once this one has saved a notice, and one that didn't grade defects does once this one has saved a plan or a result.
-
-## If something goes wrong with the data
-**A request whose saved lot or notice can't be read gets `try_again`, and changes nothing.** Other requests are still served. The log has the code `damaged_row`, which the store also reports as a panic, and it names the file and says whether that's damaged or the disk failed. For damage, stop the server and copy that file from a backup. Don't leave it, since the store warns that it will in time stop saving lots and notices. The server doesn't start if it meets the damage as it opens the data, and a disk that hangs without failing can hold up every reply.
-
-**After a crash, the server can't tell records that were cut short from an interrupted save.** A crash or a power cut alone loses nothing that a scanner was told. But if the journal (`state.1` or the like, in the data's folder) then loses its end, as through a failing disk or an incomplete copy, the server starts with what's left, even with `DATA_THERE=1`. The latest plans, results and notices are then gone. After a clean stop, it refuses the same damage.
-
-So after a crash, before the dock goes on:
-1. Ask `LOT` for the last lots that were planned and the last that were judged, and compare the replies with the dock's own records. A lost plan gives `unknown_lot`, and a lost result gives `verdict=open`.
-2. Ask `SUPPLIER` for each supplier with a recent lot or notice, and check its level, run and totals. Don't go by the log, which at most speaks of removing incomplete lines, as it may after any crash.
-3. If anything is missing, stop the server and restore a whole copy of the folder, if there's a newer one. Then send the missing plans and results again, with the notices that came among them, all in their first order. A lost lot gets new picks, so keep the dock's record of the cartons that were opened.
-4. Send any recent notices again even if nothing seems to be missing, since they can't be looked up. One that was kept changes nothing.
 
 ## The protocol
 A request is one datagram of words, at most 1,200 bytes, and so is its reply. **Any request is safe to repeat,** so a scanner that hears nothing just sends it again. A reply repeats its request's first two words, so that a late one can be recognized.
@@ -76,19 +74,13 @@ Names are 1 to 40 ASCII letters, digits or `-_./`, and case is ignored. A lot ha
 | `different_delivery`, `different_result` | The lot was first sent with other details, or other counts, and those stand. The same three counts in either form are a repeat. |
 | `try_again` | The disk or the store failed, or a saved lot or notice can't be read, and the log says why. This is the only error after which the request may have been saved. |
 
-## The tables
-[tables.json](tables.json) is an example, for the department to replace with its own. It gives each item a table and its usual cartons per pallet. A lot uses the first row whose `up_to` is at least its size, and the row has a `sample` (at most 10,000) and an `accept` for each level. A plan may also list an `accept_total`, which otherwise equals its `accept`. A lot that's smaller than its sample is inspected in full, with the same `accept` and `accept_total`.
+## The picks
+Every carton is equally likely to be picked, and each pallet gives its proportional share of the sample, rounded up or down.
 
-The file is read at startup. It's refused unless every plan's `accept` is less than its `sample`, as they're listed. It's refused if a stricter level has an easier plan: one with a smaller sample, or that takes more defects per carton to fail. That goes for every lot size in a row, including those that are inspected in full. The first row starts at one carton, so there a stricter level can't have a larger `accept`.
-
-It's also refused if any row's tightened `accept` is larger than its normal one. After the first row, reduced may have a smaller `accept` than normal, which allows a lot to fail on reduced that would always pass on normal. The example's largest containers have reduced at 80/4 (`sample`/`accept`) and normal at 200/5, so a lot whose only defects are five major ones can be rejected on reduced, and never on normal. The same goes for tightened, where its `accept` is larger than reduced's.
-
-An `accept_total` can't be less than its `accept`, and each row has to pass all of those checks again with each `accept_total` in place of its `accept`.
-
-On a refused file, the server exits with 2. If it's for a row's plans, the message says why, and gives the row's table and `up_to`, or one of its lines.
+**Evenly spread picks can be sure to pass a few wholly bad pallets.** `BOTTLE 10000` on normal inspection always passes with one major defect in every carton of its first six pallets, since those pallets never get more than five picks, and its plan accepts five defects. A plain random sample would reject that lot 35% of the time.
 
 ## Switching
-A new supplier starts on normal inspection.
+A new supplier starts on normal inspection. Its *run* is how many of its lots have been accepted in a row, since its last rejection, new notice or change of level.
 
 | From | To | After |
 |-|-|-|
@@ -99,11 +91,26 @@ A new supplier starts on normal inspection.
 | any | tightened | 1 lot with a critical defect |
 | reduced | normal | a new change notice |
 
-A spell of tightened inspection begins when a supplier moves onto it, and at each lot with a critical defect, even if the supplier is already tightened. A supplier has a *setback* when a spell begins, when it has a new notice, and when it loses reduced inspection. A repeated notice isn't one, and nor is a rejection that leaves the level as it was, unless it's for a critical defect.
-
-**An accepted lot adds only to the totals if it was first planned before its supplier's latest setback,** or at an easier level than the supplier is now on. It isn't in any run, or among the five within which two rejections tighten inspection. A rejected lot always counts, and every lot keeps its plan and verdict.
-
 A new notice sets the supplier's run to 0 at any level, and leaves its totals and its lots alone. **It doesn't end tightened inspection,** whose five lots begin again, and two rejections within five lots tighten inspection even with a notice between them.
+
+A *spell* is a stretch of tightened inspection. One begins when a supplier moves onto that level, and at each lot with a critical defect, even if the supplier is already tightened. A supplier has a *setback* when a spell begins, when it has a new notice, and when it loses reduced inspection. A repeated notice isn't one, and nor is a rejection that leaves the level as it was, unless it's for a critical defect.
+
+After a setback, a supplier has to earn its way back with new lots. **An accepted lot adds only to the totals if it was first planned before its supplier's latest setback,** or at an easier level than the supplier is now on. It isn't in any run, or among the five within which two rejections tighten inspection. Repeating its `PLAN` doesn't make it newer. A rejected lot always counts, and every lot keeps its plan and verdict.
+
+A supplier's *standing* is all that these rules remember of it: its level, its run, its setbacks and how far back its last rejection lies. Its *record* is that standing, with its totals of accepted and rejected lots.
+
+## The tables
+[tables.json](tables.json) is an example, for the department to replace with its own. It gives each item a table and its usual cartons per pallet. A lot uses the first row whose `up_to` is at least its size, and the row has a `sample` (at most 10,000) and an `accept` for each level. A plan may also list an `accept_total`, which equals its `accept` if it's left out or `null`. A lot that's smaller than its sample is inspected in full, with the same `accept` and `accept_total`.
+
+The file is read at startup, and new tables apply only to lots that have no plan yet. The file is refused unless every row keeps these rules:
+- Each plan's `accept` is less than its `sample`, as they're listed.
+- A stricter level never has an easier plan, which is one with a smaller sample, or that takes more defects per carton to fail. That goes for every lot size in the row, including those that are inspected in full. The first row starts at one carton, so there a stricter level can't have a larger `accept`.
+- The tightened `accept` is no larger than the normal one.
+- No `accept_total` is less than its `accept`, and the rules above still hold with each `accept_total` in place of its `accept`.
+
+On a refused file, the server exits with 2. If it's for a row's plans, the message says why, and gives the row's table and `up_to`, or one of its lines.
+
+**A lot can fail on reduced inspection that would always pass on normal,** since after the first row, reduced may have the smaller `accept`. The example's largest containers have reduced at 80/4 (`sample`/`accept`) and normal at 200/5, so a lot whose only defects are five major ones can be rejected on reduced, and never on normal. The same goes for tightened, where its `accept` is larger than reduced's.
 
 ## What's proved, and what's tested
 The proofs cover a request from when its words have been read to the text of its reply. They assume that it finishes, and that the library that saves the data works as it says. They show what it does with the lots, records and notices that it's given. **It's only tested that it's given the saved ones, and that its changes are then saved.**
@@ -148,10 +155,35 @@ The proofs cover a request from when its words have been read to the text of its
 - A supplier's totals change only with its lots' results, and its standing only with those and its new notices, as they dictate. The rules look at what a save changes, and don't recount older records.
 
 **The rest is only tested:**
-- Reading the tables' file and the requests, and sending each reply to its scanner.
-- That sound tables aren't refused, that a refusal leads to its row, that a missing `accept_total` equals `accept`, and that an earlier version's data opens and counts as it should.
-- The rest of a reply's wording. That includes printing the right stacking, notice number and supplier's record, giving the right reason for a refusal, and fitting in a datagram.
-- That every carton is equally likely to be picked, that no pattern of bad cartons is missed more often than by chance, and that each lot gets a fresh draw.
-- Scanners that act at once, that nothing is told before it's saved, and that it then outlasts a crash, a power cut or a full disk.
-- That a request whose saved lot or notice can't be read gets `try_again`, and isn't treated as new.
-- That no request makes the server panic while its data can be read, and that it copes with the largest lots.
+- The tables' file and the requests are read correctly, and each reply is sent to its scanner.
+- Sound tables aren't refused, a refusal leads to its row, and a missing `accept_total` equals `accept`.
+- An earlier version's data opens, and counts as it should.
+- The rest of a reply is worded correctly. It has the right stacking, notice number and supplier's record, gives the right reason for a refusal, and fits in a datagram.
+- Every carton is equally likely to be picked, and each lot gets a fresh draw.
+- However the bad cartons lie, the picks find at least one of them as often as if each carton were picked independently, or more often. This is tried on lots of up to eight cartons. It isn't a promise about verdicts, since finding one bad carton needn't reject the lot (see The picks).
+- Scanners may act at once. Nothing is told to one before it's saved, and it then outlasts a crash, a power cut or a full disk.
+- A request whose saved lot or notice can't be read gets `try_again`, and isn't treated as new.
+- No request makes the server panic while its data can be read, and it copes with the largest lots.
+
+To check all of this, run `stet prove --thorough`, and then `stet test --thorough --scripts`. [AGENTS.md](AGENTS.md) says where the code and the tests are, and [NOTES.md](NOTES.md) has the rules that must always hold.
+
+## Running it at the dock
+**Keep the port on a trusted network.** There's no sign-in or quota, and a reply can be much larger than its request.
+
+**After the first start, set `DATA_THERE=1`** in the server's environment, so that it exits with 2 if its data is missing. Otherwise a wrong or unmounted `--data` starts it with no lots, and with every supplier on normal inspection.
+
+### Upgrading
+**Take a backup before you upgrade.** A version that didn't take notices refuses the data once this one has saved a notice, and one that didn't grade defects does once this one has saved a plan or a result.
+
+An earlier version's data opens as it is. If that version didn't grade defects, its counts are read as major defects, and each lot's `accept_total` is its `accept`. **Its waiting lots count as they did before, until their supplier's next setback.** So a lot that had already waited through a setback that the earlier version didn't count may still ease inspection.
+
+### If something goes wrong with the data
+**A request whose saved lot or notice can't be read gets `try_again`, and changes nothing.** Other requests are still served. The log has the code `damaged_row`, which the store also reports as a panic, and it names the file and says whether that's damaged or the disk failed. For damage, stop the server and copy that file from a backup. Don't leave it, since the store warns that it will in time stop saving lots and notices. The server doesn't start if it meets the damage as it opens the data, and a disk that hangs without failing can hold up every reply.
+
+**After a crash, the server can't tell records that were cut short from an interrupted save.** A crash or a power cut alone loses nothing that a scanner was told. But if the journal (`state.1` or the like, in the data's folder) then loses its end, as through a failing disk or an incomplete copy, the server starts with what's left, even with `DATA_THERE=1`. The latest plans, results and notices are then gone. After a clean stop, it refuses the same damage.
+
+So after a crash, before the dock goes on:
+1. Ask `LOT` for the last lots that were planned and the last that were judged, and compare the replies with the dock's own records. A lost plan gives `unknown_lot`, and a lost result gives `verdict=open`.
+2. Ask `SUPPLIER` for each supplier with a recent lot or notice, and check its level, run and totals. Don't go by the log, which at most speaks of removing incomplete lines, as it may after any crash.
+3. If anything is missing, stop the server and restore a whole copy of the folder, if there's a newer one. Then send the missing plans and results again, with the notices that came among them, all in their first order. A lost lot gets new picks, so keep the dock's record of the cartons that were opened.
+4. Send any recent notices again even if nothing seems to be missing, since they can't be looked up. One that was kept changes nothing.
