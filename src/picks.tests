@@ -27,7 +27,7 @@ test "every small lot gets a whole sample, spread over its pallets" {
   }
 }
 
-test "so does the largest lot" {
+test "the largest lot gets a whole sample, spread over its pallets" {
   var rng = random.new(2)
   check_draw(1_000_000, each(7001, 999_999, 1_000_000), each(1, 2000), edit rng)
 }

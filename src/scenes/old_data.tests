@@ -11,7 +11,7 @@ with scenarios
 
 // ## Before spells of tightened inspection were counted
 
-// These lots are waiting in it:
+// The first version wrote this, and left these lots waiting:
 // - ACME's A1 and A2, planned on normal. ACME was then tightened, and is back on normal.
 // - BEST's B1, planned on normal, and B2 and B3, planned on tightened. BEST is still tightened.
 // - CORE's LAX, whose plan is 20/20. B2's is 30/21, from the same row.
